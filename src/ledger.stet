@@ -1,0 +1,141 @@
+// The evidence that a case opens with, and the search for every hoard that would explain it.
+// Nothing here knows what the chests really hold.
+import ./slips { Coins, Entry, could_hold, possible_contents }
+
+// What each chest holds, or might.
+pub type Hoard = List<Coins>
+
+// A room has the chests at `first..end`. Its tally is the dragon's own count of them, or none if
+// he has scorched it.
+pub data Room { name: Text, first: Size, end: Size, tally: Int? } where first < end
+
+// `entries` is the clerk's list, and `total` is the dragon's count of the whole hoard.
+pub data Ledger { entries: List<Entry>, rooms: List<Room>, total: Int, mistake_count: Size }
+  where rooms.all(room => room.end <= entries.size)
+
+// How many entries are wrong, if the list begins with chests that hold these amounts.
+pub spec fn wrong_count(entries: [Entry], start: [Coins]) -> Int {
+  claim 0 <= result <= start.size
+
+  last = start.last() else return 0
+  chest = start.size - 1
+  wrong_count(entries, start[..chest]) + if entries.get(chest) == last { 0 } else { 1 }
+}
+
+// Nothing rules out a hoard that begins with these amounts, going by those chests alone.
+pub spec fn could_begin(ledger: Ledger, start: [Coins]) -> Bool {
+  start.size <= ledger.entries.size
+    and (every chest in 0..start.size { could_hold(ledger.entries[chest], start[chest]) })
+    and wrong_count(ledger.entries, start) <= ledger.mistake_count
+    and every room in ledger.rooms {
+      if room.end <= start.size and room.tally is some(tally) {
+        start[room.first..room.end].sum() == tally
+      }
+    }
+}
+
+// This hoard fits all of the evidence.
+pub spec fn explains(ledger: Ledger, hoard: [Coins]) -> Bool {
+  hoard.size == ledger.entries.size
+    and could_begin(ledger, hoard)
+    and wrong_count(ledger.entries, hoard) == ledger.mistake_count
+    and hoard.sum() == ledger.total
+}
+
+fn count_wrong(entries: [Entry], start: [Coins]) -> Size {
+  claim result == wrong_count(entries, start)
+
+  var count: Size = 0
+  for chest, coins in start {
+    invariant count == wrong_count(entries, start[..chest])
+
+    if entries.get(chest) != coins { count += 1 }
+  }
+
+  count
+}
+
+// Tests the tallies of the rooms that end at the last of these chests.
+fn Ledger.fits_finished_rooms(self, start: [Coins]) -> Bool {
+  @rooms.all(room => {
+    room.end != start.size or room.tally is none or room.tally == start[room.first..room.end].sum()
+  })
+}
+
+// `longer` is `start` and one more chest, and the evidence still allows it.
+spec fn continues(ledger: Ledger, start: [Coins], longer: [Coins]) -> Bool {
+  longer.size == start.size + 1 and longer[..start.size] == start and could_begin(ledger, longer)
+}
+
+// Adds one more chest to `start`, in every way that the evidence still allows.
+fn Ledger.continuations(self, start: Hoard) -> List<Hoard> {
+  proved require start.size < @entries.size and could_begin(self, start)
+  claim every longer: Hoard { result.has(longer) == continues(self, start, longer) }
+
+  entry = @entries[start.size]
+  contents = if count_wrong(@entries, start) < @mistake_count {
+    possible_contents(entry)
+  } else {
+    [entry]
+  }
+
+  var found = List<Hoard>()
+  for at, coins in contents {
+    invariant every hoard: Hoard {
+      found.has(hoard) == (continues(self, start, hoard) and contents[..at].has(hoard[start.size]))
+    }
+
+    var longer = copy start
+    longer.push(coins)
+    prove every hoard: Hoard {
+      if continues(self, start, hoard) and hoard[start.size] == coins { hoard == longer }
+    }
+
+    if @fits_finished_rooms(longer) { found.push(longer) }
+  }
+
+  found
+}
+
+// A start that's ruled out stays ruled out, so the search loses nothing by dropping it.
+proof fn shorter_could_begin(ledger: Ledger, longer: Hoard) {
+  require longer.size > 0, could_begin(ledger, longer)
+  claim could_begin(ledger, longer[..longer.size - 1])
+}
+
+// Finds the hoards that fit all of the evidence, by going down the list a chest at a time.
+pub fn Ledger.explanations(self) -> List<Hoard> {
+  claim every hoard: Hoard { result.has(hoard) == explains(self, hoard) }
+
+  var starts: List<Hoard> = [[]]
+  for chest in 0..@entries.size {
+    invariant every start: Hoard {
+      starts.has(start) == (start.size == chest and could_begin(self, start))
+    }
+
+    var next = List<Hoard>()
+    for at, start in starts {
+      invariant every longer: Hoard {
+        next.has(longer)
+          == (longer.size == chest + 1
+            and could_begin(self, longer)
+            and starts[..at].has(longer[..chest]))
+      }
+
+      prove starts.has(start)
+      next.append(@continuations(start))
+    }
+
+    prove every longer: Hoard {
+      if longer.size == chest + 1 and could_begin(self, longer) {
+        could_begin(self, longer[..chest])
+      }
+    } by {
+      shorter_could_begin(self, longer)
+    }
+
+    starts = next
+  }
+
+  starts.filter(hoard => hoard.sum() == @total and count_wrong(@entries, hoard) == @mistake_count)
+}
