@@ -13,6 +13,20 @@ pub data Room { name: Text, first: Size, end: Size, tally: Int? } where first < 
 pub data Ledger { entries: List<Entry>, rooms: List<Room>, total: Int, mistake_count: Size }
   where rooms.all(room => room.end <= entries.size)
 
+// How far `list` is over the dragon's total. It's the clerk's list, or a corrected copy.
+pub fn Ledger.gap(self, list: [Coins]) -> Int { list.sum() - @total }
+
+// How far `list` is over this room's tally, or none if that's scorched.
+pub fn Room.gap(self, list: [Coins]) -> Int? { list[@first..@end].sum() - try @tally }
+
+// The part of the gap that the legible tallies don't account for.
+pub fn Ledger.scorched_gap(self, list: [Coins]) -> Int {
+  @gap(list) - @rooms.filter_map(room => room.gap(list)).sum()
+}
+
+// The clerk's list, as a hoard that the player can correct.
+pub fn Ledger.as_listed(self) -> Hoard { @entries.map(entry => Coins(entry)) }
+
 // How many entries are wrong, if the list begins with chests that hold these amounts.
 pub spec fn wrong_count(entries: [Entry], start: [Coins]) -> Int {
   claim 0 <= result <= start.size
