@@ -1,11 +1,15 @@
 // One case: the truth, and the evidence that follows from it.
 import ./ledger { Hoard, Ledger, Room, explains, wrong_count }
-import ./slips { Coins, Entry, Slip, effect }
+import ./slips { Coins, Entry, Kind, Slip, effect }
 import ./strategy { can_settle, is_settled_within }
 
 // What a chest holds, what the clerk wrote for it, and the slip that he made, if any.
 pub data Chest { coins: Coins, entry: Entry, slip: Slip? = none }
   where if slip is some(made) { made.miscopy(coins) == entry } else { coins == entry }
+
+pub fn Chest.gap(self) -> Int { @entry - @coins }
+
+pub fn Chest.kind(self) -> Kind? { @slip.map(made => made.kind) }
 
 pub data RoomPlan { name: Text, first: Size, end: Size, is_scorched: Bool } where first < end
 

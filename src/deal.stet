@@ -1,0 +1,125 @@
+// Makes up a case for a level. Nothing here has to be trusted, since a Mystery checks its own
+// rules. This only has to make cases that are fun, and make them soon.
+import random { Rng }
+import ./levels { Level, Plot }
+import ./mystery { Chest, Mystery, RoomPlan }
+import ./slips { Kind, Slip }
+
+const room_names: List<Text> = [
+  "Great Hall", "Grotto", "Crypt", "Lava Shelf", "Bone Cellar", "Old Mine", "Nest", "Bell Tower",
+]
+
+// Every mistake in which both numbers have two or three digits.
+fn list_mistakes() -> List<Chest> {
+  var found = List<Chest>()
+  for slip in Slip.all {
+    for coins in 10..=999 {
+      if slip.miscopy(coins) is some(entry) and entry >= 10 {
+        found.push(Chest { coins, entry, slip })
+      }
+    }
+  }
+
+  found
+}
+
+const mistakes: List<Chest> = list_mistakes()
+
+// The same entry, on a chest that really holds that much.
+fn lookalike(mistake: Chest) -> Chest { Chest { coins: mistake.entry, entry: mistake.entry } }
+
+// Each kind of slip is as likely as the others, although there are far more possible swaps.
+fn random_mistake(edit rng: Rng) -> Chest {
+  kind = Kind.all[rng.below(Kind.all.size)]
+  rng.choice(mistakes.filter(mistake => mistake.kind() == kind)) else panic("each kind has some")
+}
+
+// Returns the mistakes that leave this gap, in a random order, but with one of each kind first.
+fn mistakes_with_gap(gap: Int, edit rng: Rng) -> List<Chest> {
+  var matching = mistakes.filter(mistake => mistake.gap() == gap)
+  rng.shuffle(edit matching)
+  var firsts = List<Chest>(), others = List<Chest>()
+  for mistake in matching {
+    is_new_kind = not firsts.any(first => first.kind() == mistake.kind())
+    if is_new_kind { firsts.push(mistake) } else { others.push(mistake) }
+  }
+
+  firsts + others
+}
+
+// Returns a plot's suspects, and then any other mistakes that leave the same gap.
+fn choose_suspects(plot: Plot, edit rng: Rng) -> List<Chest> {
+  loop {
+    found = mistakes_with_gap(plot.gap else random_mistake(edit rng).gap(), edit rng)
+    if found.size >= plot.suspects { return found }
+  }
+}
+
+// A chest that's listed correctly. Many are round, so that a zero isn't a giveaway.
+fn ordinary_chest(edit rng: Rng) -> Chest {
+  coins = match rng.below(10) {
+    0..=1 => rng.between(10, 99)
+    2..=4 => 10 * rng.between(10, 99)
+    else => rng.between(100, 999)
+  }
+
+  Chest { coins, entry: coins }
+}
+
+// Returns the chests of each room, in the level's own order.
+fn fill_rooms(level: Level, edit rng: Rng) -> List<List<Chest>> {
+  var rooms = List.filled(level.room_count, List<Chest>())
+  var red_herrings = List<Chest>()
+  for plot in level.plots {
+    // Each suspect is as likely to be the guilty one, so that only the evidence can tell.
+    guilty = rng.below(plot.suspects)
+    first_room = rng.below(plot.rooms.size)
+    found = choose_suspects(plot, edit rng)
+    for at, suspect in found[..plot.suspects] {
+      room = plot.rooms[(first_room + at) % plot.rooms.size]
+      rooms[room].push(if at == guilty { suspect } else { lookalike(suspect) })
+    }
+
+    if found.get(plot.suspects) is some(spare) { red_herrings.push(lookalike(spare)) }
+  }
+
+  // No plot uses the last room, so its tally clears these.
+  rooms[level.room_count - 1].extend(red_herrings)
+  for edit room in rooms {
+    while room.size < level.room_size { room.push(ordinary_chest(edit rng)) }
+    rng.shuffle(edit room)
+  }
+
+  rooms
+}
+
+fn propose(level: Level, edit rng: Rng) -> Mystery? {
+  rooms = fill_rooms(level, edit rng)
+  names = rng.sample(room_names, rooms.size)
+  var order = List.filled_by(rooms.size, room => room)
+  rng.shuffle(edit order)
+
+  var chests = List<Chest>(), plans = List<RoomPlan>()
+  for room in order {
+    first = chests.size
+    chests.extend(rooms[room])
+    is_scorched = level.scorched_rooms.has(room)
+    plans.push(RoomPlan { name: names[room], first, end: chests.size, is_scorched })
+  }
+
+  // Equal entries would look like a line that was copied twice.
+  if Set.of(chests.map(chest => chest.entry)).size < chests.size { return none }
+  Mystery.new(chests, plans, level.recounts)
+}
+
+// No mistake may hide behind another that cancels it, and there has to be something to recount.
+fn is_worth_playing(mystery: Mystery) -> Bool {
+  gaps = mystery.chests.map(chest => chest.gap()).filter(gap => gap != 0)
+  gaps.sum() != 0 and not gaps.any(gap => gaps.has(-gap)) and mystery.explanations.size > 1
+}
+
+pub fn deal(level: Level, edit rng: Rng) -> Mystery {
+  loop {
+    if propose(level, edit rng) is some(mystery) and is_worth_playing(mystery) { return mystery }
+  }
+}
