@@ -1,0 +1,93 @@
+// A case as it's being played: the recounts, the corrections and the verdict. The truth is private
+// to this module, so the screen can show only what the player has earned.
+import ./ledger { Hoard, Ledger }
+import ./mystery { Chest, Mystery }
+import ./slips { Coins }
+
+pub type Stage = open | won | lost
+
+pub type Recount = counted(Coins) | already_counted(Coins) | out_of_patience
+
+pub type Inquiry {
+  mystery: Mystery,
+  // The clerk's list, with the player's corrections.
+  pub readonly list: Hoard,
+  pub readonly recounted: List<Size> = [],
+  pub readonly stage: Stage = :open,
+}
+  claim @list.size == @mystery.truth.size
+  claim @recounted.size <= @mystery.recounts
+  claim every chest in @recounted { chest < @list.size }
+  claim if @stage is :won { @list == @mystery.truth }
+
+pub fn Inquiry.new(take mystery: Mystery) -> Inquiry {
+  claim result.recounts_left() == (old mystery).recounts
+
+  list = mystery.ledger.as_listed()
+  Inquiry { mystery, list }
+}
+
+pub fn Inquiry.ledger(self) -> read Ledger { @mystery.ledger }
+
+pub fn Inquiry.recounts_left(self) -> Size { @mystery.recounts - @recounted.size }
+
+// What this chest holds, if it has been recounted.
+pub fn Inquiry.known_contents(self, chest: Size) -> Coins? {
+  claim result == if @recounted.has(chest) { @mystery.truth.get(chest) } else { none }
+
+  if @recounted.has(chest) { @mystery.truth[chest] } else { none }
+}
+
+// Every chest and its slip, once the case is over.
+pub fn Inquiry.solution(self) -> [Chest]? {
+  if @stage is :open { none } else { @mystery.chests[..] }
+}
+
+// Asking about the same chest again is free.
+pub fn Inquiry.recount(edit self, chest: Size) -> Recount {
+  require @stage is :open and chest < @list.size
+  claim if result is :counted(coins) | :already_counted(coins) { coins == @mystery.truth[chest] }
+  claim (result is :counted(_))
+    == ((old self).recounts_left() > 0 and not (old @recounted).has(chest))
+  claim @recounted == if result is :counted(_) { old @recounted + [chest] } else { old @recounted }
+  claim identical(@mystery, old @mystery)
+
+  if @known_contents(chest) is some(coins) { return :already_counted(coins) }
+  if @recounts_left() == 0 { return :out_of_patience }
+  @recounted.push(chest)
+  :counted(@mystery.truth[chest])
+}
+
+pub fn Inquiry.correct(edit self, chest: Size, coins: Coins) {
+  require @stage is :open and chest < @list.size
+
+  @list[chest] = coins
+}
+
+pub fn Inquiry.is_corrected(self, chest: Size) -> Bool {
+  @list[chest] != @mystery.ledger.entries[chest]
+}
+
+// The list agrees with the dragon's total, and with each tally that can be read.
+pub fn Inquiry.is_balanced(self) -> Bool {
+  ledger = @mystery.ledger
+  ledger.gap(@list) == 0 and ledger.rooms.all(room => room.gap(@list) is none | some(0))
+}
+
+// Shows the list to the dragon. He won't look at one that doesn't balance, and the case stays open.
+// Otherwise there's no second try, or guessing would take the place of recounts.
+pub fn Inquiry.present(edit self) {
+  require @stage is :open
+  claim (@stage is :won) == (old @list == old @mystery.truth)
+  claim (@stage is :open) == not (old self).is_balanced()
+
+  if @is_balanced() {
+    @stage = if @list == @mystery.truth { :won } else { :lost }
+  }
+}
+
+pub fn Inquiry.give_up(edit self) {
+  require @stage is :open
+
+  @stage = :lost
+}
