@@ -1,0 +1,99 @@
+// Draws the clerk's list, room by room, with the sums and their gaps.
+import extra/term_ui as ui
+import extra/tui { Run, Style }
+import ./inquiry { Inquiry }
+import ./ledger { Room }
+import ./palette { bad, faint, gold, good, pencil, plain, run, strong }
+
+// The width of a room's labels, and of its numbers.
+const column_width = 5
+
+fn cell(text: Str) -> Text { text.pad_start(column_width) }
+
+pub fn signed(gap: Int) -> Text {
+  if gap > 0 { "+{gap}" } else { "{gap}" }
+}
+
+// A gap, with the division by 9 done for the player, since most traces begin with it.
+fn gap_runs(gap: Int, width: Size = 0) -> List<Run> {
+  if gap == 0 { return [run("0".pad_start(width) + " ✓", good)] }
+  ninths = if gap % 9 == 0 { " (9×{gap.abs() / 9})" } else { "" }
+  [run(signed(gap).pad_start(width), bad), run(ninths)]
+}
+
+// What goes beside an entry: the player's correction, or what a recount found.
+fn annotation(inquiry: Inquiry, chest: Size) -> Run {
+  current = inquiry.list[chest]
+  correction = if inquiry.is_corrected(chest) { " → {current}" } else { "" }
+  known = if inquiry.solution() is some(chests) {
+    if chests[chest].slip is none and not inquiry.is_corrected(chest) {
+      none
+    } else {
+      chests[chest].coins
+    }
+  } else {
+    inquiry.known_contents(chest)
+  }
+
+  match known {
+    some(coins) if coins == current => run("{correction} ✓", good)
+    some(coins) => run(" is {coins}!", bad)
+    none => run(correction, pencil)
+  }
+}
+
+fn chest_line(inquiry: Inquiry, room: Room, chest: Size) {
+  // The last entry is underlined, as it would be above a sum on paper.
+  style = Style { ..gold, strike: inquiry.is_corrected(chest), underline: chest == room.end - 1 }
+  entry = "{inquiry.ledger().entries[chest]}".pad_start(column_width - 1)
+  number = run(cell("#{chest + 1}") + " ")
+  ui.styled_text([number, run(entry, style), annotation(inquiry, chest)], wraps: false)
+}
+
+fn sum_line(label: Str, runs: [Run]) {
+  ui.styled_text([run(cell(label), faint)] + runs, wraps: false)
+}
+
+fn room_panel(inquiry: Inquiry, room: Room) {
+  gap = room.gap(inquiry.list)
+  border = match gap {
+    some(0) => faint
+    some(_) => Style { color: :red }
+    none => Style { color: :magenta }
+  }
+
+  ui.panel(room.name, width: :fill, border_style: border, () => {
+    for chest in room.first..room.end { chest_line(inquiry, room, chest) }
+    sum_line("list", [run(cell("{inquiry.list[room.first..room.end].sum()}"))])
+    sum_line("tally", [
+      if room.tally is some(tally) { run(cell("{tally}")) } else { run(" ▒▒▒▒ burnt", border) },
+    ])
+    sum_line(
+      "gap",
+      if gap is some(known) { gap_runs(known, column_width) } else { [run(cell("?"), border)] },
+    )
+  })
+}
+
+fn totals_line(inquiry: Inquiry) {
+  ledger = inquiry.ledger()
+  gap = ledger.gap(inquiry.list)
+  var runs: List<Run> = [
+    run(" In all: ", strong),
+    run("list {inquiry.list.sum()}, dragon {ledger.total}, gap "),
+    if gap == 0 { run("0 ✓", good) } else { run(signed(gap), bad) },
+  ]
+
+  if ledger.rooms.any(room => room.tally is none) {
+    runs.push(run("   Burnt rooms: ", Style { color: :magenta, bold: true }))
+    runs.push(run("gap ", plain))
+    runs.append(gap_runs(ledger.scorched_gap(inquiry.list)))
+  }
+
+  ui.styled_text(runs, wraps: false)
+}
+
+pub fn show(inquiry: Inquiry) {
+  ui.row(() => for room in inquiry.ledger().rooms { room_panel(inquiry, room) })
+  totals_line(inquiry)
+}
