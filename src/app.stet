@@ -1,17 +1,52 @@
 // The state of a whole game. This module knows nothing about the screen.
 import random { Rng }
 import ./deal { deal }
+import ./draft { Command, Draft }
 import ./inquiry { Inquiry }
 import ./levels { Level, levels }
+import ./slips { Coins }
+import ./speech
 
 pub type CaseNumber = Int where 1 <= it <= levels.size
 
-pub type App { rng: Rng, pub readonly case_number: CaseNumber, pub readonly inquiry: Inquiry }
+pub type App {
+  rng: Rng,
+  pub readonly case_number: CaseNumber,
+  pub readonly inquiry: Inquiry,
+  // What the dragon said last.
+  pub readonly remark: Text,
+  pub draft: Draft = Draft.new(),
+}
 
 pub fn App.new(seed: Int, case_number: CaseNumber) -> App {
   var rng = random.new(seed)
-  inquiry = Inquiry.new(deal(levels[case_number - 1], edit rng))
-  App { rng, case_number, inquiry }
+  level = levels[case_number - 1]
+  inquiry = Inquiry.new(deal(level, edit rng))
+  remark = speech.opening(level, inquiry.ledger())
+  App { rng, case_number, inquiry, remark }
 }
 
 pub fn App.level(self) -> read Level { levels[@case_number - 1] }
+
+pub fn App.command(self) -> Command? { @draft.command(@inquiry.list.size) }
+
+// Carries out the line that has been typed.
+pub fn App.enter(edit self) {
+  command = @command() else return
+  @draft = Draft.new()
+  match command {
+    :recount(chest) => {
+      outcome = @inquiry.recount(chest)
+      @remark = speech.after_recount(@inquiry, chest, outcome)
+    }
+    :correct(chest, coins) => @correct(chest, coins)
+    :restore(chest) => @correct(chest, @inquiry.ledger().entries[chest])
+    :no_such_chest => @remark = speech.no_such_chest(@inquiry.list.size)
+    :impossible_amount => @remark = speech.impossible_amount
+  }
+}
+
+fn App.correct(edit self, chest: Size, coins: Coins) {
+  @inquiry.correct(chest, coins)
+  @remark = speech.after_correction(@inquiry, chest, coins)
+}

@@ -41,3 +41,34 @@ test "a window that's too small says so, and q still quits" {
   _ = player.press("q")
   expect player.session.has_quit()
 }
+
+// The number on the screen of the chest that has this entry. The first case always has 540 and 300.
+fn Player.number_of(self, entry: Int) -> Int {
+  1 + (@app.inquiry.ledger().entries.find_where(listed => listed == entry) else panic("not listed"))
+}
+
+test "a recount marks its chest, and the third is refused" {
+  var player = Player(1)
+  expect player.press("1").contains("Enter recounts chest 1")
+  expect player.press("\r").contains("Chest 1 holds ")
+  expect player.press("1\r").contains("counted chest 1 already")
+  expect player.press("2\r3\r").contains("NO. More. Counting.")
+  expect player.app.inquiry.recounted == [0, 1]
+}
+
+test "a correction changes the sums, and can be taken back" {
+  var player = Player(1)
+  chest = player.number_of(540)
+  screen = player.press("{chest}{each("=", " ")}270\r")
+  expect screen.contains("540 → 270") and screen.count("gap    0 ✓") == 3
+  expect player.press("{chest}=\r").contains("gap +270 (9×30)")
+}
+
+test "a mistyped line costs nothing" {
+  var player = Player(1)
+  expect player.press("16\r").contains("numbered from 1 to 15")
+  expect player.press("1=0\r").contains("an amount like that")
+  _ = player.press("3\x7f\r4\x1b")
+  _ = player.press("\r")
+  expect player.app.inquiry.recounts_left() == 2 and not player.app.inquiry.is_corrected(0)
+}

@@ -1,0 +1,51 @@
+// What the dragon says.
+import ./inquiry { Inquiry, Recount }
+import ./ledger { Ledger }
+import ./levels { Level }
+import ./slips { Coins }
+
+pub fn opening(level: Level, ledger: Ledger) -> Text {
+  gap = ledger.gap(ledger.as_listed())
+  direction = if gap > 0 { "over" } else { "short" }
+  mistakes = ledger.mistake_count.with_noun("mistake", "mistakes")
+  "My clerk's list is {gap.abs()} coins {direction}, and I smell {mistakes}. {level.briefing}"
+}
+
+pub fn after_recount(inquiry: Inquiry, chest: Size, outcome: Recount) -> Text {
+  number = chest + 1
+  entry = inquiry.ledger().entries[chest]
+  match outcome {
+    :counted(coins) if coins == entry =>
+      "Chest {number} holds {coins}, just as it's listed. {patience(inquiry.recounts_left())}"
+    :counted(coins) =>
+      "Chest {number} holds {coins}, not {entry}! CLERK! Type {number}={coins} to put it right."
+    :already_counted(coins) => "I've counted chest {number} already. It still holds {coins}."
+    :out_of_patience => "NO. More. Counting. Work it out from what you have."
+  }
+}
+
+table patience(recounts_left: Size) -> Str {
+  0    => "And that was the last time that I'm getting up."
+  1    => "I'll count one more. One."
+  else => "My claws are getting tired."
+}
+
+pub fn after_correction(inquiry: Inquiry, chest: Size, coins: Coins) -> Text {
+  said = if inquiry.is_corrected(chest) {
+    "So chest {chest + 1} holds {coins}, you say."
+  } else {
+    "Chest {chest + 1} is back as the clerk wrote it."
+  }
+
+  if inquiry.is_balanced() {
+    "{said} It all balances now, but is it true? Press s to show me. You get one try."
+  } else {
+    "{said} The sums don't all agree yet."
+  }
+}
+
+pub fn no_such_chest(chest_count: Size) -> Text {
+  "My chests are numbered from 1 to {chest_count}. I would know if I had another."
+}
+
+pub const impossible_amount = "No slip of the pen could hide an amount like that."
