@@ -9,6 +9,9 @@ import ./speech
 
 pub type CaseNumber = Int where 1 <= it <= levels.size
 
+// A key that would throw work away has to be confirmed.
+pub type Question = give_up | quit
+
 pub type App {
   rng: Rng,
   pub readonly case_number: CaseNumber,
@@ -16,6 +19,7 @@ pub type App {
   // What the dragon said last.
   pub readonly remark: Text,
   pub draft: Draft = Draft.new(),
+  pub question: Question? = none,
 }
 
 pub fn App.new(seed: Int, case_number: CaseNumber) -> App {
@@ -49,4 +53,32 @@ pub fn App.enter(edit self) {
 fn App.correct(edit self, chest: Size, coins: Coins) {
   @inquiry.correct(chest, coins)
   @remark = speech.after_correction(@inquiry, chest, coins)
+}
+
+pub fn App.present(edit self) {
+  @draft = Draft.new()
+  @inquiry.present()
+  @remark = match @inquiry.stage {
+    :open => speech.unbalanced
+    :won if @is_finished() => speech.last_case_won
+    :won => speech.appeased
+    :lost => speech.deceived
+  }
+}
+
+pub fn App.give_up(edit self) {
+  @draft = Draft.new()
+  @inquiry.give_up()
+  @remark = speech.abandoned
+}
+
+pub fn App.is_finished(self) -> Bool { @inquiry.stage is :won and @case_number == levels.size }
+
+// A case that was lost is dealt again, with new numbers. After the last, the game begins again.
+pub fn App.next_case(edit self) {
+  require @inquiry.stage is not :open
+
+  if @inquiry.stage is :won { @case_number = @case_number % levels.size + 1 }
+  @inquiry = Inquiry.new(deal(levels[@case_number - 1], edit @rng))
+  @remark = speech.opening(@level(), @inquiry.ledger())
 }

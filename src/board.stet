@@ -3,6 +3,7 @@ import extra/term_ui as ui
 import extra/tui { Run, Style }
 import ./inquiry { Inquiry }
 import ./ledger { Room }
+import ./mystery { Chest }
 import ./palette { bad, faint, gold, good, pencil, plain, run, strong }
 
 // The width of a room's labels, and of its numbers.
@@ -96,4 +97,17 @@ fn totals_line(inquiry: Inquiry) {
 pub fn show(inquiry: Inquiry) {
   ui.row(() => for room in inquiry.ledger().rooms { room_panel(inquiry, room) })
   totals_line(inquiry)
+}
+
+// Lists the planted mistakes, with the part of the gap that each one made.
+pub fn show_solution(chests: [Chest]) {
+  for at, chest in chests {
+    slip = chest.slip else continue
+    ui.styled_text([
+      run(cell("#{at + 1}"), strong),
+      run("  {chest.entry} for {chest.coins}".pad_end(16), gold),
+      run(slip.description.pad_end(18)),
+      run(cell(signed(chest.gap())), strong),
+    ])
+  }
 }

@@ -49,3 +49,15 @@ pub fn no_such_chest(chest_count: Size) -> Text {
 }
 
 pub const impossible_amount = "No slip of the pen could hide an amount like that."
+
+pub const unbalanced =
+  "Don't wave that at me, it doesn't even add up. Every gap has to be 0 before I'll look."
+
+pub const appeased = "Every coin in its place. Hmm. You may keep your eyebrows."
+
+pub const last_case_won = "The whole hoard, right to the last coin! I'm naming you Royal Auditor. The clerk will be taking up a new career in pottery."
+
+pub const deceived = "It adds up, and it's STILL WRONG. Do you smell smoke? That's the list. Come back when he has written another."
+
+pub const abandoned =
+  "Then I'll count them ALL. Myself. Stand back from the list, it's about to be warm."

@@ -1,11 +1,11 @@
 // What the screen shows, and what each key does.
 import extra/term_ui as ui
 import extra/tui { Style }
-import ./app { App }
+import ./app { App, Question }
 import ./board
 import ./draft { Draft }
 import ./levels { levels }
-import ./palette { faint, pencil, run }
+import ./palette { bad, faint, good, pencil, run, strong }
 
 const screen_width = 80
 const screen_height = 24
@@ -33,10 +33,60 @@ fn game(edit app: App) {
   title_bar(app)
   ui.text(app.remark)
   board.show(app.inquiry)
+  if app.inquiry.solution() is some(chests) { board.show_solution(chests) }
   ui.spacer()
+
+  if app.question is some(question) {
+    confirm(edit app, question)
+  } else {
+    if app.inquiry.stage is :open { open_case(edit app) } else { closed_case(edit app) }
+    if ui.is_pressed(:char('q'), help: "quit") { app.question = :quit }
+  }
+
+  ui.row(padding: (1, 0), () => ui.key_help())
+}
+
+fn open_case(edit app: App) {
   prompt(edit app)
-  if ui.is_pressed(:char('q'), help: "quit") { ui.quit() }
-  ui.key_help()
+  if ui.is_pressed(:char('s'), help: "show the dragon") { app.present() }
+  if ui.is_pressed(:char('g'), help: "give up") { app.question = :give_up }
+}
+
+fn closed_case(edit app: App) {
+  is_won = app.inquiry.stage is :won
+  if is_won {
+    ui.label(" The list is right.", style: good)
+  } else {
+    ui.label(" The dragon smolders.", style: bad)
+  }
+
+  help = if app.is_finished() {
+    "new game"
+  } else if is_won {
+    "next case"
+  } else {
+    "try a new list"
+  }
+
+  if ui.is_pressed(:char('n'), help: help) { app.next_case() }
+}
+
+fn confirm(edit app: App, question: Question) {
+  wording = match question {
+    :give_up => " Give up, and see the answer?"
+    :quit => " Quit? To come back to this level, start with --case {app.case_number}."
+  }
+
+  ui.label(wording, style: strong)
+  if ui.is_pressed(:char('y'), help: "yes") {
+    app.question = none
+    match question {
+      :give_up => app.give_up()
+      :quit => ui.quit()
+    }
+  }
+
+  if ui.is_pressed(:char('n'), help: "no") or ui.is_pressed(:escape) { app.question = none }
 }
 
 fn title_bar(app: App) {

@@ -72,3 +72,50 @@ test "a mistyped line costs nothing" {
   _ = player.press("\r")
   expect player.app.inquiry.recounts_left() == 2 and not player.app.inquiry.is_corrected(0)
 }
+
+// Gives up in a copy of the game, and returns the keys that type the answer that it shows.
+fn Player.answer(self) -> Text {
+  var inquiry = copy @app.inquiry, keys = ""
+  inquiry.give_up()
+  for at, chest in inquiry.solution() else panic("the case is over") {
+    if chest.slip is not none { keys.add("{at + 1}={chest.coins}\r") }
+  }
+
+  keys
+}
+
+test "the right answers lead through all seven cases, and then a new game begins" {
+  var player = Player(1)
+  for number in 1..=7 {
+    expect player.press("").contains("Case {number} of 7")
+    screen = player.press("{player.answer()}s")
+    expect screen.contains("The list is right.") and not screen.contains("…")
+    expect screen.contains("Royal Auditor") == (number == 7)
+    _ = player.press("n")
+  }
+
+  expect player.press("").contains("Case 1 of 7")
+}
+
+test "a wrong list that balances loses, and the level is dealt again" {
+  var player = Player(1)
+  before = player.app.inquiry.ledger().entries
+  doubled = "{player.number_of(540)}=270\r"
+  wrong = if player.answer() == doubled { "{player.number_of(300)}=30\r" } else { doubled }
+  expect player.press("s").contains("doesn't even add up")
+  screen = player.press("{wrong}s")
+  expect screen.contains("The dragon smolders.") and screen.contains(" for ")
+  expect player.press("1\rsg") == screen
+  expect player.press("n").contains("Case 1 of 7")
+  expect player.app.inquiry.stage is :open and player.app.inquiry.ledger().entries != before
+}
+
+test "giving up and quitting both ask first" {
+  var player = Player(1)
+  _ = player.press("gnq1\rn")
+  expect player.app.inquiry.stage is :open and player.app.inquiry.recounts_left() == 2
+  expect not player.session.has_quit()
+  expect player.press("gy").contains("The dragon smolders.")
+  _ = player.press("qy")
+  expect player.session.has_quit()
+}
