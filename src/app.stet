@@ -20,6 +20,7 @@ pub type App {
   pub readonly remark: Text,
   pub draft: Draft = Draft.new(),
   pub question: Question? = none,
+  pub shows_rules: Bool = false,
 }
 
 pub fn App.new(seed: Int, case_number: CaseNumber) -> App {

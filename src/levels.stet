@@ -73,7 +73,7 @@ pub const levels: List<Level> = [
   },
   Level {
     title: "The Grand Audit",
-    briefing: "Two of them are hiding under my scorched tallies. Keep the lens. You'll need it.",
+    briefing: "Two of them are hiding under my burnt tallies. Keep the lens. You'll need it.",
     room_count: 4,
     room_size: 4,
     scorched_rooms: [0, 1],

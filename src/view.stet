@@ -4,6 +4,8 @@ import extra/tui { Style }
 import ./app { App, Question }
 import ./board
 import ./draft { Draft }
+import ./dragon
+import ./guide
 import ./levels { levels }
 import ./palette { bad, faint, good, pencil, run, strong }
 
@@ -31,19 +33,37 @@ pub fn show(edit app: App) {
 
 fn game(edit app: App) {
   title_bar(app)
-  ui.text(app.remark)
+  if app.shows_rules { rules_page(edit app) } else { case_page(edit app) }
+  ui.row(padding: (1, 0), () => ui.key_help())
+}
+
+fn rules_page(edit app: App) {
+  ui.label("")
+  guide.show_rules()
+  ui.spacer()
+  if ui.is_pressed(:escape, help: "back to the case") { app.shows_rules = false }
+  if ui.is_pressed(:char('?')) or ui.is_pressed(:char('q')) { app.shows_rules = false }
+}
+
+fn case_page(edit app: App) {
+  dragon.show(app.inquiry, app.remark)
   board.show(app.inquiry)
-  if app.inquiry.solution() is some(chests) { board.show_solution(chests) }
+  ui.spacer()
+  if app.inquiry.solution() is some(chests) {
+    board.show_solution(chests)
+  } else {
+    guide.show_traces()
+  }
+
   ui.spacer()
 
   if app.question is some(question) {
     confirm(edit app, question)
   } else {
     if app.inquiry.stage is :open { open_case(edit app) } else { closed_case(edit app) }
+    if ui.is_pressed(:char('?'), help: "rules") { app.shows_rules = true }
     if ui.is_pressed(:char('q'), help: "quit") { app.question = :quit }
   }
-
-  ui.row(padding: (1, 0), () => ui.key_help())
 }
 
 fn open_case(edit app: App) {

@@ -67,7 +67,7 @@ test "a correction changes the sums, and can be taken back" {
 test "a mistyped line costs nothing" {
   var player = Player(1)
   expect player.press("16\r").contains("numbered from 1 to 15")
-  expect player.press("1=0\r").contains("an amount like that")
+  expect player.press("1=0\r").contains("No slip of the pen could hide")
   _ = player.press("3\x7f\r4\x1b")
   _ = player.press("\r")
   expect player.app.inquiry.recounts_left() == 2 and not player.app.inquiry.is_corrected(0)
@@ -118,4 +118,19 @@ test "giving up and quitting both ask first" {
   expect player.press("gy").contains("The dragon smolders.")
   _ = player.press("qy")
   expect player.session.has_quit()
+}
+
+test "the dragon's patience runs down with each recount" {
+  var player = Player(1)
+  expect player.press("").contains("●● 2 recounts left   1 mistake in all")
+  expect player.press("1\r").contains("●○ 1 recount left")
+  expect player.press("2\r").contains("○○ 0 recounts left")
+}
+
+test "the rules fit on one page, and the case waits behind them" {
+  var player = Player(1)
+  before = player.press("")
+  screen = player.press("?1\r")
+  expect screen.contains("The dragon's counts are right.") and not screen.contains("…")
+  expect player.press("\x1b") == before
 }

@@ -1,0 +1,58 @@
+// What teaches the game: the traces that the slips leave, and the page of rules.
+import extra/term_ui as ui
+import ./palette { gold, run, strong }
+
+data Trace { name: Text, example: Text, rule: Text }
+
+const traces: List<Trace> = [
+  Trace {
+    name: "Swapped digits",
+    example: "72 for 27",
+    rule: "±9 × the digits' difference (±90 × with hundreds)",
+  },
+  Trace { name: "Doubled", example: "250 for 125", rule: "+ half of the entry" },
+  Trace {
+    name: "Zero too many",
+    example: "470 for 47",
+    rule: "+9 × the entry without its last zero",
+  },
+  Trace { name: "Zero too few", example: "47 for 470", rule: "-9 × the entry" },
+]
+
+pub fn show_traces() {
+  for trace in traces {
+    ui.styled_text(
+      [
+        run(" {trace.name}".pad_end(17), strong),
+        run(trace.example.pad_end(13), gold),
+        run(trace.rule),
+      ],
+      wraps: false,
+    )
+  }
+}
+
+const rules: List<Text> = [
+  "The dragon's counts are right. His clerk miscopied a few entries, each in one of the ways below, and the dragon can smell how many.",
+  "A gap is the list's sum less the dragon's. It tells you what to hunt for: a gap that isn't a multiple of 9 takes a doubled entry, and a list that's short takes a swap or a lost zero. Mistakes in one room add up.",
+  "Several entries may fit a gap, so save your recounts for those. There are always enough, and the last suspect standing needs none.",
+]
+
+const keys: List<(Text, Text)> = [
+  ("7 Enter", "Have chest 7 recounted."),
+  ("7=145 Enter", "Correct chest 7 to 145. Space does for =, and 7= undoes it."),
+  ("s", "Show the dragon a list that balances. You get one try."),
+]
+
+pub fn show_rules() {
+  ui.column(gap: 1, padding: (1, 0), () => {
+    for paragraph in rules { ui.text(paragraph) }
+  })
+
+  ui.label("")
+  show_traces()
+  ui.label("")
+  for (key, meaning) in keys {
+    ui.styled_text([run(" {key}".pad_end(17), strong), run(meaning)])
+  }
+}
