@@ -1,6 +1,7 @@
 // A case as it's being played: the recounts, the corrections and the verdict. The truth is private
 // to this module, so the screen can show only what the player has earned.
-import ./ledger { Hoard, Ledger }
+import ./hints { Hint, next_hint }
+import ./ledger { Hoard, Ledger, explains }
 import ./mystery { Chest, Mystery }
 import ./slips { Coins }
 
@@ -13,12 +14,34 @@ pub type Inquiry {
   // The clerk's list, with the player's corrections.
   pub readonly list: Hoard,
   pub readonly recounted: List<Size> = [],
+  pub readonly dismissed: List<Size> = [],
+  pub readonly hints: List<Hint> = [],
   pub readonly stage: Stage = :open,
 }
   claim @list.size == @mystery.truth.size
   claim @recounted.size <= @mystery.recounts
   claim every chest in @recounted { chest < @list.size }
   claim if @stage is :won { @list == @mystery.truth }
+
+  // A hint never dismisses a chest that could still explain the difference.
+  claim every chest in @dismissed { not could_be_wrong(self, chest) }
+
+  // So whoever trusts the hints never overlooks a planted mistake.
+  claim every chest in @dismissed {
+    @mystery.truth.get(chest) == @mystery.ledger.entries.get(chest)
+  }
+
+// This hoard fits the evidence that the case opened with, and every recount since.
+pub spec fn still_explains(inquiry: Inquiry, hoard: Hoard) -> Bool {
+  explains(inquiry.mystery.ledger, hoard)
+    and every chest in inquiry.recounted { hoard.get(chest) == inquiry.mystery.truth.get(chest) }
+}
+
+pub spec fn could_be_wrong(inquiry: Inquiry, chest: Int) -> Bool {
+  any hoard: Hoard {
+    still_explains(inquiry, hoard) and hoard.get(chest) != inquiry.mystery.ledger.entries.get(chest)
+  }
+}
 
 pub fn Inquiry.new(take mystery: Mystery) -> Inquiry {
   claim result.recounts_left() == (old mystery).recounts
@@ -36,6 +59,15 @@ pub fn Inquiry.known_contents(self, chest: Size) -> Coins? {
   claim result == if @recounted.has(chest) { @mystery.truth.get(chest) } else { none }
 
   if @recounted.has(chest) { @mystery.truth[chest] } else { none }
+}
+
+// The hoards that fit all that the player has been told.
+pub fn Inquiry.explanations(self) -> List<Hoard> {
+  claim every hoard: Hoard { result.has(hoard) == still_explains(self, hoard) }
+
+  @mystery.explanations.filter(
+    hoard => @recounted.all(chest => hoard.get(chest) == @mystery.truth.get(chest))
+  )
 }
 
 // Every chest and its slip, once the case is over.
@@ -56,6 +88,18 @@ pub fn Inquiry.recount(edit self, chest: Size) -> Recount {
   if @recounts_left() == 0 { return :out_of_patience }
   @recounted.push(chest)
   :counted(@mystery.truth[chest])
+}
+
+// A hint that has been given before isn't counted again.
+pub fn Inquiry.take_hint(edit self) -> Hint {
+  require @stage is :open
+  claim if result is :dismiss(_, chests) { @dismissed == old @dismissed + chests }
+
+  hint = next_hint(self)
+  prove still_explains(self, @mystery.truth)
+  if hint is :dismiss(_, chests) { @dismissed.extend(chests) }
+  @hints.push_unique(hint)
+  hint
 }
 
 pub fn Inquiry.correct(edit self, chest: Size, coins: Coins) {

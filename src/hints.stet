@@ -1,0 +1,68 @@
+// Chooses a hint. This module can't see the truth, so a hint is only what the player could have
+// worked out.
+import ./inquiry { Inquiry, could_be_wrong }
+import ./ledger { Hoard, Room }
+import ./slips { Slip }
+import ./strategy { is_in_doubt, is_settled, safe_recount }
+
+pub type Hint =
+  | dismiss(room: Text, chests: List<Size>)
+  | recount(Size)
+  // Too many recounts were wasted to be sure of telling these chests apart.
+  | gamble(List<Size>)
+  | culprit(Size, Slip)
+  | restore(Size)
+  | present
+
+// Hints first thin out the rooms that don't balance, then guide the recounts, and then name the
+// mistakes.
+pub fn next_hint(inquiry: Inquiry) -> Hint {
+  claim if result is :dismiss(_, chests) {
+    every chest in chests { not could_be_wrong(inquiry, chest) }
+  }
+
+  hoards = inquiry.explanations()
+  for room in inquiry.ledger().rooms {
+    gap = room.gap(inquiry.list) else inquiry.ledger().scorched_gap(inquiry.list)
+    chests = newly_cleared(inquiry, hoards, room)
+    if gap != 0 and not chests.is_empty() { return :dismiss(room.name, chests) }
+  }
+
+  if is_settled(hoards) { return next_correction(inquiry, hoards[0]) }
+  chest_count = inquiry.list.size
+  if safe_recount(hoards, chest_count, inquiry.recounts_left()) is some(chest) {
+    return :recount(chest)
+  }
+
+  :gamble(
+    List.filled_by(chest_count, chest => Size(chest)).filter(chest => is_in_doubt(hoards, chest))
+  )
+}
+
+// The chests in this room that are right in every explanation, and that aren't yet marked as such.
+fn newly_cleared(inquiry: Inquiry, hoards: [Hoard], room: Room) -> List<Size> {
+  claim every chest in result {
+    every hoard in hoards { hoard.get(chest) == inquiry.ledger().entries.get(chest) }
+  }
+
+  var chests = List<Size>()
+  for chest in room.first..room.end {
+    is_marked = inquiry.dismissed.has(chest) or inquiry.recounted.has(chest)
+    entry = inquiry.ledger().entries[chest]
+    if not is_marked and hoards.all(hoard => hoard[chest] == entry) { chests.push(chest) }
+  }
+
+  chests
+}
+
+// Points at the first entry that differs from the one hoard that's left.
+fn next_correction(inquiry: Inquiry, hoard: Hoard) -> Hint {
+  for chest, entry in inquiry.ledger().entries {
+    if inquiry.list[chest] == hoard[chest] { continue }
+    slip =
+      Slip.all.first_where(slip => slip.miscopy(hoard[chest]) == entry) else return :restore(chest)
+    return :culprit(chest, slip)
+  }
+
+  :present
+}

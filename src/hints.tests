@@ -1,0 +1,62 @@
+import random
+import ./deal { deal }
+import ./levels { levels }
+import ./samples { three_suspects }
+
+test "hints clear the bystanders, guide the recounts and then name the mistake" {
+  var inquiry = Inquiry.new(three_suspects())
+  expect inquiry.take_hint() == :dismiss("Cave", [3])
+  expect inquiry.take_hint() == :recount(0)
+  _ = inquiry.recount(0)
+  expect inquiry.take_hint() == :recount(1)
+  _ = inquiry.recount(2)
+  expect inquiry.take_hint() == :culprit(1, :doubled)
+  inquiry.correct(1, 270)
+  expect inquiry.take_hint() == :present
+}
+
+test "finding the mistake clears its lookalikes" {
+  var inquiry = Inquiry.new(three_suspects())
+  _ = inquiry.recount(1)
+  expect inquiry.take_hint() == :dismiss("Cave", [0, 2, 3])
+}
+
+test "a wrong correction doesn't mislead the hints" {
+  var inquiry = Inquiry.new(three_suspects())
+  inquiry.correct(0, 145)
+  expect inquiry.take_hint() == :recount(0)
+  _ = inquiry.recount(1)
+  expect inquiry.take_hint() == :restore(0)
+}
+
+test "after a wasted recount, a hint admits that it's a gamble, and repeating it is free" {
+  var inquiry = Inquiry.new(three_suspects())
+  _ = inquiry.recount(3)
+  expect inquiry.take_hint() == :gamble([0, 1, 2])
+  expect inquiry.take_hint() == :gamble([0, 1, 2]) and inquiry.hints.size == 1
+}
+
+fn obey_hints(edit inquiry: Inquiry) {
+  for _ in 0..30 {
+    match inquiry.take_hint() {
+      :dismiss(_, _) => {}
+      :recount(chest) => expect inquiry.recount(chest) is :counted(_)
+      :culprit(chest, slip) => {
+        coins = slip.original(inquiry.ledger().entries[chest]) else panic("that slip doesn't fit")
+        inquiry.correct(chest, coins)
+      }
+      :gamble(_) | :restore(_) => panic("the hints led astray")
+      :present => return inquiry.present()
+    }
+  }
+}
+
+test "a player who only obeys the hints wins every case" {
+  level = levels[each(0..levels.size)]
+  for seed in 0..25 {
+    var rng = random.new(seed)
+    var inquiry = Inquiry.new(deal(level, edit rng))
+    obey_hints(edit inquiry)
+    expect inquiry.stage is :won
+  }
+}
