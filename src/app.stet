@@ -18,6 +18,8 @@ pub type App {
   pub readonly inquiry: Inquiry,
   // What the dragon said last.
   pub readonly remark: Text,
+  // The stars of the cases that have been won in this game.
+  pub readonly stars: Size = 0,
   pub draft: Draft = Draft.new(),
   pub question: Question? = none,
   pub shows_rules: Bool = false,
@@ -56,9 +58,23 @@ fn App.correct(edit self, chest: Size, coins: Coins) {
   @remark = speech.after_correction(@inquiry, chest, coins)
 }
 
+pub fn App.take_hint(edit self) { @remark = speech.hint(@inquiry.take_hint()) }
+
+pub const max_stars = 3
+
+table stars_after(hint_count: Size) -> Size {
+  0     => max_stars
+  1..=2 => 2
+  else  => 1
+}
+
+// What winning this case is worth, after the hints that have been taken.
+pub fn App.case_stars(self) -> Size { stars_after(@inquiry.hints.size) }
+
 pub fn App.present(edit self) {
   @draft = Draft.new()
   @inquiry.present()
+  if @inquiry.stage is :won { @stars += @case_stars() }
   @remark = match @inquiry.stage {
     :open => speech.unbalanced
     :won if @is_finished() => speech.last_case_won
@@ -79,6 +95,7 @@ pub fn App.is_finished(self) -> Bool { @inquiry.stage is :won and @case_number =
 pub fn App.next_case(edit self) {
   require @inquiry.stage is not :open
 
+  if @is_finished() { @stars = 0 }
   if @inquiry.stage is :won { @case_number = @case_number % levels.size + 1 }
   @inquiry = Inquiry.new(deal(levels[@case_number - 1], edit @rng))
   @remark = speech.opening(@level(), @inquiry.ledger())

@@ -15,14 +15,15 @@ pub fn signed(gap: Int) -> Text {
   if gap > 0 { "+{gap}" } else { "{gap}" }
 }
 
-// A gap, with the division by 9 done for the player, since most traces begin with it.
+// A gap, with the division by 9 done for the player, since most traces begin with it. Only a wild
+// correction makes a quotient too long to fit, and no slip could explain that gap.
 fn gap_runs(gap: Int, width: Size = 0) -> List<Run> {
   if gap == 0 { return [run("0".pad_start(width) + " ✓", good)] }
-  ninths = if gap % 9 == 0 { " (9×{gap.abs() / 9})" } else { "" }
+  ninths = if gap % 9 == 0 and gap.abs() / 9 < 1000 { " (9×{gap.abs() / 9})" } else { "" }
   [run(signed(gap).pad_start(width), bad), run(ninths)]
 }
 
-// What goes beside an entry: the player's correction, or what a recount found.
+// What goes beside an entry: the player's correction, or what a recount or a hint found.
 fn annotation(inquiry: Inquiry, chest: Size) -> Run {
   current = inquiry.list[chest]
   correction = if inquiry.is_corrected(chest) { " → {current}" } else { "" }
@@ -39,13 +40,20 @@ fn annotation(inquiry: Inquiry, chest: Size) -> Run {
   match known {
     some(coins) if coins == current => run("{correction} ✓", good)
     some(coins) => run(" is {coins}!", bad)
+    none if correction.is_empty() and inquiry.dismissed.has(chest) => run(" cleared", faint)
     none => run(correction, pencil)
   }
 }
 
 fn chest_line(inquiry: Inquiry, room: Room, chest: Size) {
   // The last entry is underlined, as it would be above a sum on paper.
-  style = Style { ..gold, strike: inquiry.is_corrected(chest), underline: chest == room.end - 1 }
+  var style = Style {
+    ..gold,
+    strike: inquiry.is_corrected(chest),
+    underline: chest == room.end - 1,
+  }
+
+  style.dim = inquiry.dismissed.has(chest)
   entry = "{inquiry.ledger().entries[chest]}".pad_start(column_width - 1)
   number = run(cell("#{chest + 1}") + " ")
   ui.styled_text([number, run(entry, style), annotation(inquiry, chest)], wraps: false)

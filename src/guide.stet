@@ -42,6 +42,7 @@ const keys: List<(Text, Text)> = [
   ("7 Enter", "Have chest 7 recounted."),
   ("7=145 Enter", "Correct chest 7 to 145. Space does for =, and 7= undoes it."),
   ("s", "Show the dragon a list that balances. You get one try."),
+  ("h", "Take a hint. The first costs a star, and so does the third."),
 ]
 
 pub fn show_rules() {

@@ -1,4 +1,5 @@
 // What the dragon says.
+import ./hints { Hint }
 import ./inquiry { Inquiry, Recount }
 import ./ledger { Ledger }
 import ./levels { Level }
@@ -41,6 +42,27 @@ pub fn after_correction(inquiry: Inquiry, chest: Size, coins: Coins) -> Text {
     "{said} It all balances now, but is it true? Press s to show me. You get one try."
   } else {
     "{said} The sums don't all agree yet."
+  }
+}
+
+// Names chests as in "#1, #2 and #4".
+fn listed(chests: [Size]) -> Text {
+  names = chests.map(chest => "#{chest + 1}")
+  if names.size <= 1 { return names.join("") }
+  "{names[..names.size - 1].join(", ")} and {names[names.size - 1]}"
+}
+
+pub fn hint(given: Hint) -> Text {
+  match given {
+    :dismiss(room, chests) =>
+      "Forget {listed(chests)} in the {room}. No slip there would fit all of my counts."
+    :recount(chest) => "If I were you, and smaller, I'd ask about chest {chest + 1}. Whatever it holds, you'll have recounts enough."
+    :gamble(chests) =>
+      "You've squandered my recounts, so now you need luck. Still in doubt: {listed(chests)}."
+    :culprit(chest, slip) =>
+      "Only one explanation is left. Look hard at chest {chest + 1}, and think: {slip.description}."
+    :restore(chest) => "Chest {chest + 1} was right as it was. Type {chest + 1}= to restore it."
+    :present => "Nothing else would fit. Press s and show me."
   }
 }
 

@@ -1,7 +1,7 @@
 // What the screen shows, and what each key does.
 import extra/term_ui as ui
 import extra/tui { Style }
-import ./app { App, Question }
+import ./app { App, Question, max_stars }
 import ./board
 import ./draft { Draft }
 import ./dragon
@@ -69,13 +69,21 @@ fn case_page(edit app: App) {
 fn open_case(edit app: App) {
   prompt(edit app)
   if ui.is_pressed(:char('s'), help: "show the dragon") { app.present() }
+  if ui.is_pressed(:char('h'), help: "hint") { app.take_hint() }
   if ui.is_pressed(:char('g'), help: "give up") { app.question = :give_up }
 }
 
 fn closed_case(edit app: App) {
   is_won = app.inquiry.stage is :won
   if is_won {
-    ui.label(" The list is right.", style: good)
+    stars = "★".repeat(app.case_stars()) + "☆".repeat(max_stars - app.case_stars())
+    ending = if app.is_finished() {
+      "  You finish with {app.stars.with_noun("star", "stars")}."
+    } else {
+      ""
+    }
+
+    ui.label(" The list is right. {stars}{ending}", style: good)
   } else {
     ui.label(" The dragon smolders.", style: bad)
   }
@@ -112,6 +120,8 @@ fn confirm(edit app: App, question: Question) {
 fn title_bar(app: App) {
   ui.row(padding: (1, 0), style: Style { color: :yellow, bold: true, reverse: true }, () => {
     ui.label("THE DRAGON'S MISCOUNT   Case {app.case_number} of {levels.size}: {app.level().title}")
+    ui.spacer()
+    ui.label("★ {app.stars}")
   })
 }
 

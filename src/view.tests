@@ -91,10 +91,11 @@ test "the right answers lead through all seven cases, and then a new game begins
     screen = player.press("{player.answer()}s")
     expect screen.contains("The list is right.") and not screen.contains("…")
     expect screen.contains("Royal Auditor") == (number == 7)
+    expect screen.contains("You finish with 21 stars.") == (number == 7)
     _ = player.press("n")
   }
 
-  expect player.press("").contains("Case 1 of 7")
+  expect player.press("").contains("Case 1 of 7") and player.app.stars == 0
 }
 
 test "a wrong list that balances loses, and the level is dealt again" {
@@ -133,4 +134,42 @@ test "the rules fit on one page, and the case waits behind them" {
   screen = player.press("?1\r")
   expect screen.contains("The dragon's counts are right.") and not screen.contains("…")
   expect player.press("\x1b") == before
+}
+
+test "a hint marks the chests that it dismisses, and costs a star" {
+  var player = Player(1)
+  screen = player.press("h")
+  expect screen.contains("Forget #") and screen.count("cleared") == 2
+  expect not screen.contains("540 cleared") and not screen.contains("300 cleared")
+  expect player.press("{player.answer()}s").contains("★★☆") and player.app.stars == 2
+}
+
+type Step = key(u8) | recount(u8) | correct(u8, u16) | hint | answer
+
+test "no keys break the game, or push anything off the screen" (
+  case_number: CaseNumber,
+  seed: u8,
+  steps: List<Step>,
+) {
+  var player = Player(case_number, seed: seed)
+  keys = "0159= \r\x7f\x1bshgny?".char_list()
+  for step in steps.first_items(25) {
+    screen = player.press(match step {
+      :key(choice) => "{keys[choice % keys.size]}"
+      :recount(chest) => "{chest % 26}\r"
+      :correct(chest, coins) => "{chest % 26}={coins}\r"
+      :hint => "h"
+      :answer if player.app.inquiry.stage is :open => player.answer()
+      :answer => "n"
+    })
+
+    expect not screen.contains("…")
+    expect player.app.inquiry.recounted.size <= player.app.level().recounts
+  }
+}
+
+test "the largest corrections still fit their rooms" {
+  var player = Player(each(4, 5))
+  for chest in 1..=20 { _ = player.press("{chest}=9990\r") }
+  for coins in 9982..=9990 { expect not player.press("1={coins}\r").contains("…") }
 }
