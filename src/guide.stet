@@ -1,6 +1,8 @@
-// What teaches the game: the traces that the slips leave, and the page of rules.
+// What teaches the game: the traces that the slips leave, the lens, and the page of rules.
 import extra/term_ui as ui
-import ./palette { gold, run, strong }
+import ./board { signed }
+import ./palette { gold, pencil, run, strong }
+import ./slips { Entry, Slip }
 
 data Trace { name: Text, example: Text, rule: Text }
 
@@ -28,6 +30,27 @@ pub fn show_traces() {
         run(trace.rule),
       ],
       wraps: false,
+    )
+  }
+}
+
+// Lists what a chest would hold after each slip that could have made its entry, and the gap from
+// that.
+pub fn show_lens(chest: Size, entry: Entry) {
+  ui.label(" Under the lens, the {entry} of chest {chest + 1} could stand for:", style: pencil)
+  readings = Slip.all.filter_map(slip => slip.original(entry).map(coins => (slip, coins)))
+  for pair in readings.chunks(2) {
+    ui.row(
+      () => for (slip, coins) in pair {
+        ui.styled_text(
+          [
+            run("{coins}".pad_start(5), gold),
+            run("  {slip.description}".pad_end(18)),
+            run("gap {signed(entry - coins)}".pad_end(15), strong),
+          ],
+          wraps: false,
+        )
+      }
     )
   }
 }

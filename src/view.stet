@@ -49,12 +49,7 @@ fn case_page(edit app: App) {
   dragon.show(app.inquiry, app.remark)
   board.show(app.inquiry)
   ui.spacer()
-  if app.inquiry.solution() is some(chests) {
-    board.show_solution(chests)
-  } else {
-    guide.show_traces()
-  }
-
+  notes(app)
   ui.spacer()
 
   if app.question is some(question) {
@@ -64,6 +59,19 @@ fn case_page(edit app: App) {
     if ui.is_pressed(:char('?'), help: "rules") { app.shows_rules = true }
     if ui.is_pressed(:char('q'), help: "quit") { app.question = :quit }
   }
+}
+
+// The rows below the list. Their height is fixed, so that nothing jumps as the player types.
+fn notes(app: App) {
+  ui.column(height: :fixed(4), () => {
+    if app.inquiry.solution() is some(chests) {
+      board.show_solution(chests)
+    } else if app.level().has_lens and app.draft.chest_index(app.inquiry.list.size) is some(chest) {
+      guide.show_lens(chest, app.inquiry.ledger().entries[chest])
+    } else {
+      guide.show_traces()
+    }
+  })
 }
 
 fn open_case(edit app: App) {

@@ -173,3 +173,13 @@ test "the largest corrections still fit their rooms" {
   for chest in 1..=20 { _ = player.press("{chest}=9990\r") }
   for coins in 9982..=9990 { expect not player.press("1={coins}\r").contains("…") }
 }
+
+test "the lens is lent only in the last two cases, and looking is free" {
+  case_number = each(1..=7)
+  var player = Player(case_number)
+  entry = player.app.inquiry.ledger().entries[2]
+  screen = player.press("3")
+  expect screen.contains("the {entry} of chest 3 could stand for") == (case_number >= 6)
+  expect screen.contains("{10 * entry}  a zero too few  gap -{9 * entry}") == (case_number >= 6)
+  expect player.app.inquiry.recounted.is_empty()
+}
