@@ -7,7 +7,7 @@ import ./levels { Level, levels }
 import ./slips { Coins }
 import ./speech
 
-pub type CaseNumber = Int where 1 <= it <= levels.size
+pub type CaseNumber = Int where 1 <= it <= levels.size, "has to be from 1 to 7"
 
 // A key that would throw work away has to be confirmed.
 pub type Question = give_up | quit

@@ -18,6 +18,8 @@ pub fn after_recount(inquiry: Inquiry, chest: Size, outcome: Recount) -> Text {
   match outcome {
     :counted(coins) if coins == entry =>
       "Chest {number} holds {coins}, just as it's listed. {patience(inquiry.recounts_left())}"
+    :counted(coins) if coins == inquiry.list[chest] =>
+      "Chest {number} holds {coins}, just as you said. {patience(inquiry.recounts_left())}"
     :counted(coins) =>
       "Chest {number} holds {coins}, not {entry}! CLERK! Type {number}={coins} to put it right."
     :already_counted(coins) => "I've counted chest {number} already. It still holds {coins}."
@@ -54,8 +56,7 @@ fn listed(chests: [Size]) -> Text {
 
 pub fn hint(given: Hint) -> Text {
   match given {
-    :dismiss(room, chests) =>
-      "Forget {listed(chests)} in the {room}. No slip there would fit all of my counts."
+    :dismiss(room, chests) => "Forget {listed(chests)} in the {room}. However you explain my counts, the clerk got that much right."
     :recount(chest) => "If I were you, and smaller, I'd ask about chest {chest + 1}. Whatever it holds, you'll have recounts enough."
     :gamble(chests) =>
       "You've squandered my recounts, so now you need luck. Still in doubt: {listed(chests)}."

@@ -56,6 +56,16 @@ test "a recount marks its chest, and the third is refused" {
   expect player.app.inquiry.recounted == [0, 1]
 }
 
+test "a recount flags a wrong entry, or confirms its correction" {
+  var doubter = Player(1), believer = Player(1)
+  answer = doubter.answer()
+  (chest, some(coins)) = answer.trim().cut('=') else panic("an answer has an =")
+  screen = doubter.press("{chest}\r")
+  expect screen.contains(" is {coins}!") and screen.contains("CLERK!")
+  confirmed = believer.press("{answer}{chest}\r")
+  expect confirmed.contains("→ {coins} ✓") and confirmed.contains("just as you said")
+}
+
 test "a correction changes the sums, and can be taken back" {
   var player = Player(1)
   chest = player.number_of(540)
@@ -170,7 +180,7 @@ test "no keys break the game, or push anything off the screen" (
 
 test "the largest corrections still fit their rooms" {
   var player = Player(each(4, 5))
-  for chest in 1..=20 { _ = player.press("{chest}=9990\r") }
+  for chest in 1..=player.app.inquiry.list.size { _ = player.press("{chest}=9990\r") }
   for coins in 9982..=9990 { expect not player.press("1={coins}\r").contains("…") }
 }
 
