@@ -1,5 +1,6 @@
 // A Session runs the view with no terminal.
 import ./app { CaseNumber }
+import ./detective { number_near, read_scene, sure_recount }
 
 type Player { app: App, session: ui.Session }
 
@@ -192,4 +193,36 @@ test "the lens is lent only in the last two cases, and looking is free" {
   expect screen.contains("the {entry} of chest 3 could stand for") == (case_number >= 6)
   expect screen.contains("{10 * entry}  a zero too few  gap -{9 * entry}") == (case_number >= 6)
   expect player.app.inquiry.recounted.is_empty()
+}
+
+test "a detective who sees only the screen wins every case, and no hint clears a suspect of his" {
+  var player = Player(each(1..=7), seed: each(0..12))
+  opening = player.press("")
+  scene = read_scene(opening)
+  var theories = scene.theories(), recounts = scene.recounts
+  loop {
+    for line in read_scene(player.press("hhhh")).lines {
+      if line.is_cleared { expect not theories.any(theory => theory.has(line.number)) }
+    }
+
+    if theories.size == 1 { break }
+    number = sure_recount(theories, recounts) else panic("this case would take luck")
+    coins = number_near(player.press("{number}\r"), "holds", 1)
+    entry = (scene.lines.first_where(line => line.number == number) else panic("not listed")).entry
+    theories.retain(theory => (theory.get(number) else entry) == coins)
+    recounts -= 1
+  }
+
+  for number, coins in theories[0] { _ = player.press("{number}={coins}\r") }
+  ending = player.press("s")
+  expect ending.contains("The list is right.")
+
+  // The mistakes that are revealed add up to the gap that the case opened with.
+  revealed = ending.lines().filter(row => row.trim().starts_with("#"))
+  expect revealed.size == scene.mistakes
+  expect revealed.sum(row => row.words().last()?.to_int() else panic("no gap in {row}"))
+    == scene.gap()
+  expect opening.contains(
+    "dragon {scene.total}, gap {if scene.gap() > 0 { "+" } else { "" }}{scene.gap()}"
+  )
 }

@@ -1,0 +1,120 @@
+// A player who reads only the screen, and reasons by brute force from the rules as they're worded.
+// It calls none of the game's code, so that the two can't share a mistake.
+
+// `room` counts from the left.
+pub data Line { number: Int, room: Int, entry: Int, is_cleared: Bool }
+
+pub data Scene {
+  lines: List<Line>,
+  tallies: Map<Int, Int>,
+  total: Int,
+  mistakes: Int,
+  recounts: Int,
+}
+
+// The true values of the entries that are wrong, by chest number.
+pub type Theory = Map<Int, Int>
+
+// Returns the number in the word that is `offset` words from the first one that begins with
+// `marker`.
+pub fn number_near(text: Str, marker: Str, offset: Int) -> Int {
+  words = text.words().list()
+  at = words.find_where(word => word.starts_with(marker)) else panic("no {marker} in {text}")
+  words[at + offset].trim_chars(ascii_set(",.!")).to_int() else panic("no number near {marker}")
+}
+
+pub fn read_scene(screen: Str) -> Scene {
+  var lines = List<Line>(), tallies = Map<Int, Int>()
+  for row in screen.lines().filter(row => row.starts_with("│")) {
+    for room, cell in row.split_text("││").list() {
+      text = cell.replace("│", "")
+      words = text.words().list()
+      if words[0] == "tally" and words[1].to_int() is some(tally) { tallies[room] = tally }
+      if words[0].strip_prefix("#")?.to_int() is some(number) {
+        entry = words[1].to_int() else panic("no entry in {text}")
+        lines.push(Line { number, room, entry, is_cleared: words.has("cleared") })
+      }
+    }
+  }
+
+  status = screen.lines().first_where(row => row.contains("Patience")) else panic("no status")
+  totals = screen.lines().first_where(row => row.contains("In all:")) else panic("no totals")
+  Scene {
+    lines,
+    tallies,
+    total: number_near(totals, "dragon", 1),
+    mistakes: number_near(status, "mistake", -1),
+    recounts: number_near(status, "recount", -1),
+  }
+}
+
+// The numbers that could have been miscopied as this one.
+fn other_readings(entry: Int) -> List<Int> {
+  var readings = Set.of([entry * 10])
+  if entry % 10 == 0 { readings.add(entry / 10) }
+  if entry % 2 == 0 { readings.add(entry / 2) }
+  for at in 1.."{entry}".size {
+    var digits = copy "{entry}".bytes
+    digits.swap(at - 1, at)
+    if digits[0] != '0' { readings.add(digits.to_int() else panic("they're digits")) }
+  }
+
+  readings.keys().filter(reading => reading != entry)
+}
+
+fn Scene.fits_tallies(self, theory: Theory) -> Bool {
+  @tallies.all((room, tally) => {
+    tally == @lines
+      .filter(line => line.room == room)
+      .sum(line => theory.get(line.number) else line.entry)
+  })
+}
+
+// Tries every way to put the remaining mistakes in the lines from `first` on.
+fn Scene.search(
+  self,
+  readings: [List<Int>],
+  first: Int,
+  gap: Int,
+  edit theory: Theory,
+  edit found: List<Theory>,
+) {
+  if theory.size == @mistakes {
+    if gap == 0 and @fits_tallies(theory) { found.push(theory) }
+    return
+  }
+
+  for at in first..@lines.size {
+    line = @lines[at]
+    for reading in readings[at] {
+      theory[line.number] = reading
+      @search(readings, at + 1, gap - (line.entry - reading), edit theory, edit found)
+    }
+
+    _ = theory.swap_remove(line.number)
+  }
+}
+
+pub fn Scene.gap(self) -> Int { @lines.sum(line => line.entry) - @total }
+
+pub fn Scene.theories(self) -> List<Theory> {
+  var theory = Map<Int, Int>(), found = List<Theory>()
+  @search(@lines.map(line => other_readings(line.entry)), 0, @gap(), edit theory, edit found)
+  found
+}
+
+// Returns a chest that's in doubt, such that every outcome can be settled by the other recounts.
+pub fn sure_recount(theories: [Theory], recounts: Int) -> Int? {
+  if recounts == 0 { return none }
+  for number in Set.of(theories.flat_map(theory => theory.keys())) {
+    if theories.all(theory => theory.get(number) == theories[0].get(number)) { continue }
+    is_sure = theories.all(truth => {
+      left = theories.filter(theory => theory.get(number) == truth.get(number))
+      left.size == 1 or sure_recount(left, recounts - 1) is not none
+    })
+
+    if is_sure { return number }
+  }
+
+  none
+}
