@@ -2,7 +2,7 @@
 // to this module, so the screen can show only what the player has earned.
 import ./hints { Hint, next_hint }
 import ./ledger { Hoard, Ledger, explains }
-import ./mystery { Chest, Mystery }
+import ./mystery { Chest, Mystery, planted_effect }
 import ./slips { Coins }
 
 pub type Stage = open | won | lost
@@ -22,6 +22,11 @@ pub type Inquiry {
   claim @recounted.size <= @mystery.recounts
   claim every chest in @recounted { chest < @list.size }
   claim if @stage is :won { @list == @mystery.truth }
+
+  // The hoard never changes under the player, and a recount is never given back.
+  claim every method {
+    identical(@mystery, old @mystery) and @recounted.size >= (old @recounted).size
+  }
 
   // A hint never dismisses a chest that could still explain the difference.
   claim every chest in @dismissed { not could_be_wrong(self, chest) }
@@ -45,6 +50,14 @@ pub spec fn could_be_wrong(inquiry: Inquiry, chest: Int) -> Bool {
 
 pub fn Inquiry.new(take mystery: Mystery) -> Inquiry {
   claim result.recounts_left() == (old mystery).recounts
+
+  // The gaps that the screen works out for a new case are those that were planted.
+  claim result.ledger().gap(result.list) == planted_effect((old mystery).chests)
+  claim every room in result.ledger().rooms {
+    if room.gap(result.list) is some(gap) {
+      gap == planted_effect((old mystery).chests[room.first..room.end])
+    }
+  }
 
   list = mystery.ledger.as_listed()
   Inquiry { mystery, list }
@@ -82,7 +95,6 @@ pub fn Inquiry.recount(edit self, chest: Size) -> Recount {
   claim (result is :counted(_))
     == ((old self).recounts_left() > 0 and not (old @recounted).has(chest))
   claim @recounted == if result is :counted(_) { old @recounted + [chest] } else { old @recounted }
-  claim identical(@mystery, old @mystery)
 
   if @known_contents(chest) is some(coins) { return :already_counted(coins) }
   if @recounts_left() == 0 { return :out_of_patience }
