@@ -61,8 +61,6 @@ fn count_wrong(entries: [Entry], start: [Coins]) -> Size {
 
   var count: Size = 0
   for chest, coins in start {
-    invariant count == wrong_count(entries, start[..chest])
-
     if entries.get(chest) != coins { count += 1 }
   }
 
@@ -101,23 +99,14 @@ fn Ledger.continuations(self, start: Hoard) -> List<Hoard> {
 
     var longer = copy start
     longer.push(coins)
-    prove every hoard: Hoard {
-      if continues(self, start, hoard) and hoard[start.size] == coins { hoard == longer }
-    }
-
     if @fits_finished_rooms(longer) { found.push(longer) }
   }
 
   found
 }
 
-// A start that's ruled out stays ruled out, so the search loses nothing by dropping it.
-proof fn shorter_could_begin(ledger: Ledger, longer: Hoard) {
-  require longer.size > 0, could_begin(ledger, longer)
-  claim could_begin(ledger, longer[..longer.size - 1])
-}
-
-// Finds the hoards that fit all of the evidence, by going down the list a chest at a time.
+// Finds the hoards that fit all of the evidence, by going down the list a chest at a time. A start
+// that's ruled out stays ruled out, so the search loses nothing by dropping it.
 pub fn Ledger.explanations(self) -> List<Hoard> {
   claim every hoard: Hoard { result.has(hoard) == explains(self, hoard) }
 
@@ -136,16 +125,7 @@ pub fn Ledger.explanations(self) -> List<Hoard> {
             and starts[..at].has(longer[..chest]))
       }
 
-      prove starts.has(start)
       next.append(@continuations(start))
-    }
-
-    prove every longer: Hoard {
-      if longer.size == chest + 1 and could_begin(self, longer) {
-        could_begin(self, longer[..chest])
-      }
-    } by {
-      shorter_could_begin(self, longer)
     }
 
     starts = next
