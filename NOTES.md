@@ -12,3 +12,16 @@
 3. A hint never dismisses a chest that could still explain the difference.
 4. A recount tells me the truth, and I get just as many as the dragon allows.
 5. I win when the list I show him is right in every entry, and only then.
+
+## Other rules
+- The player is told how many mistakes there are, and no entry has more than one.
+- Entries have two or three digits, and no two in a case are equal. A swap is of neighboring digits, and never puts a zero in front.
+- No planted mistake cancels another, and a list is never off by 0. Hints don't rely on this or on the entries' sizes, since the player isn't told.
+- Every case opens with at least two explanations.
+- Recounting a chest again is free. A recount doesn't correct the list: the player still types the value.
+- A correction can be any amount from 1 to 9990, which is the most that an entry could stand for. The sums and gaps on the screen follow the corrections.
+- The dragon won't look at a list that doesn't balance, and that costs nothing. One that balances but is wrong loses the case.
+- A case that's lost or given up shows its answer, and its level is dealt again with new numbers. After the seventh is won, a new game begins with no stars.
+- Hints first clear the innocent chests of one room that's off, then name a safe recount, and then a mistake. If no recount is sure to be enough, a hint says so. Hearing a hint again is free.
+- In cases 6 and 7, typing a chest's number shows, for free, what its entry could stand for.
+- Giving up and quitting ask first, but Ctrl-C doesn't, and nor does q in a window that's too small. Nothing is saved.
