@@ -1,12 +1,18 @@
 // A player who reads only the screen, and reasons by brute force from the rules as they're worded.
 // It calls none of the game's code, so that the two can't share a mistake.
 
-// `room` counts from the left.
-pub data Line { number: Int, room: Int, entry: Int, is_cleared: Bool }
+// `room` counts from the left, and `mark` is whatever is written after the entry.
+pub data Line { number: Int, room: Int, entry: Int, mark: Text }
+
+pub fn Line.is_cleared(self) -> Bool { @mark == "cleared" }
 
 pub data Scene {
   lines: List<Line>,
   tallies: Map<Int, Int>,
+  // What's written after "list" and after "gap" in each room, from the left.
+  sums: List<Text>,
+  gaps: List<Text>,
+  totals_line: Text,
   total: Int,
   mistakes: Int,
   recounts: Int,
@@ -20,19 +26,23 @@ pub type Theory = Map<Int, Int>
 pub fn number_near(text: Str, marker: Str, offset: Int) -> Int {
   words = text.words().list()
   at = words.find_where(word => word.starts_with(marker)) else panic("no {marker} in {text}")
-  words[at + offset].trim_chars(ascii_set(",.!")).to_int() else panic("no number near {marker}")
+  words[at + offset].trim_chars(ascii_set("#,.!")).to_int() else panic("no number near {marker}")
 }
 
 pub fn read_scene(screen: Str) -> Scene {
-  var lines = List<Line>(), tallies = Map<Int, Int>()
+  var lines = List<Line>(), tallies = Map<Int, Int>(), sums = List<Text>(), gaps = List<Text>()
   for row in screen.lines().filter(row => row.starts_with("│")) {
     for room, cell in row.split_text("││").list() {
       text = cell.replace("│", "")
       words = text.words().list()
       if words[0] == "tally" and words[1].to_int() is some(tally) { tallies[room] = tally }
+
+      // A number of five characters, such as -6984, leaves no space after its label.
+      if text.trim().strip_prefix("list") is some(sum) { sums.push(sum.trim()) }
+      if text.trim().strip_prefix("gap") is some(gap) { gaps.push(gap.trim()) }
       if words[0].strip_prefix("#")?.to_int() is some(number) {
         entry = words[1].to_int() else panic("no entry in {text}")
-        lines.push(Line { number, room, entry, is_cleared: words.has("cleared") })
+        lines.push(Line { number, room, entry, mark: words[2..].join(" ") })
       }
     }
   }
@@ -42,6 +52,9 @@ pub fn read_scene(screen: Str) -> Scene {
   Scene {
     lines,
     tallies,
+    sums,
+    gaps,
+    totals_line: totals.trim(),
     total: number_near(totals, "dragon", 1),
     mistakes: number_near(status, "mistake", -1),
     recounts: number_near(status, "recount", -1),

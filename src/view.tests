@@ -1,18 +1,6 @@
-// A Session runs the view with no terminal.
 import ./app { CaseNumber }
 import ./detective { number_near, read_scene, sure_recount }
-
-type Player { app: App, session: ui.Session }
-
-fn Player.new(case_number: CaseNumber, seed: Int = 1, size: (Int, Int) = (80, 24)) -> Player {
-  Player { app: App.new(seed, case_number), session: ui.Session.new(size) }
-}
-
-// Returns the text on the screen after these keys.
-fn Player.press(edit self, keys: Str) -> Text {
-  @session.send_keys(keys, uses_alt: false)
-  @session.render((edit provider) => with ui.View = edit provider { show(edit @app) }).text()
-}
+import ./player { Player }
 
 test "the first case is 270 over in one room" {
   var player = Player(1)
@@ -202,7 +190,7 @@ test "a detective who sees only the screen wins every case, and no hint clears a
   var theories = scene.theories(), recounts = scene.recounts
   loop {
     for line in read_scene(player.press("hhhh")).lines {
-      if line.is_cleared { expect not theories.any(theory => theory.has(line.number)) }
+      if line.is_cleared() { expect not theories.any(theory => theory.has(line.number)) }
     }
 
     if theories.size == 1 { break }
