@@ -1,15 +1,18 @@
 // An auditor who knows the answer plays carelessly, keeps books of his own, and checks the screen
 // against them after every move. Like the detective, he learns all that he knows from the screen.
 import ./app { CaseNumber }
-import ./detective { Line, Scene, Theory, number_near, read_scene }
+import ./detective { Line, Scene, Theory, chests_in_doubt, number_near, read_scene, sure_recounts }
 import ./player { Player }
 
 type Auditor {
   player: Player,
   opening: Scene,
   truth: Theory,
+  // All that the player could still believe, by the detective's brute force.
+  theories: List<Theory>,
   corrections: Map<Int, Int> = Map(),
   recounted: Set<Int> = Set(),
+  cleared: Set<Int> = Set(),
 }
 
 // He reads the answer by giving up in a second game with the same seed.
@@ -18,7 +21,7 @@ fn Auditor.new(case_number: CaseNumber, seed: Int) -> Auditor {
   revealed = quitter.press("gy").lines().filter(row => row.trim().starts_with("#"))
   truth = Map.of(revealed, row => (number_near(row, "#", 0), number_near(row, "for", 1)))
   opening = read_scene(player.press(""))
-  Auditor { player, opening, truth }
+  Auditor { player, theories: opening.theories(), opening, truth }
 }
 
 fn Auditor.line(self, number: Int) -> read Line {
@@ -70,7 +73,10 @@ fn Auditor.check_sums(self, scene: Scene) {
 // Nothing but a recount may give away what a chest holds.
 fn Auditor.expected_mark(self, line: Line) -> Text {
   correction = if @listed(line) == line.entry { "" } else { "→ {@listed(line)}" }
-  if not @recounted.has(line.number) { return correction }
+  if not @recounted.has(line.number) {
+    return if correction.is_empty() and @cleared.has(line.number) { "cleared" } else { correction }
+  }
+
   if @listed(line) == @coins(line) { "{correction} ✓".trim() } else { "is {@coins(line)}!" }
 }
 
@@ -83,7 +89,11 @@ fn Auditor.check(self, screen: Str) {
 }
 
 fn Auditor.recount(edit self, number: Int) {
-  if @recounts_left() > 0 { @recounted.add(number) }
+  if @recounts_left() > 0 {
+    @recounted.add(number)
+    @theories.retain(theory => theory.get(number) == @truth.get(number))
+  }
+
   screen = @player.press("{number}\r")
   @check(screen)
 }
@@ -100,10 +110,94 @@ fn Auditor.restore(edit self, number: Int) {
   @check(screen)
 }
 
+// What the player would take a hint's words to mean.
+type Advice = forget(List<Int>) | ask(Int) | gamble(List<Int>) | mend(Int) | restore(Int) | show
+
+fn understand(remark: Str) -> Advice {
+  marked = remark.words().filter(word => word.starts_with("#"))
+  named = marked.map(word => number_near(word, "#", 0))
+  if remark.starts_with("Forget") { return :forget(named) }
+  if remark.contains("I'd ask about") { return :ask(number_near(remark, "chest", 1)) }
+  if remark.starts_with("You've squandered") { return :gamble(named) }
+  if remark.starts_with("Only one explanation") { return :mend(number_near(remark, "chest", 1)) }
+  if remark.contains("was right as it was") { return :restore(number_near(remark, "Chest", 1)) }
+  if remark.starts_with("Nothing else would fit") { return :show }
+  panic("this isn't a hint: {remark}")
+}
+
+fn slip_name(entry: Int, coins: Int) -> Str {
+  if entry == 2 * coins { return "doubled" }
+  if entry == 10 * coins { return "a zero too many" }
+  if coins == 10 * entry { "a zero too few" } else { "swapped digits" }
+}
+
+fn Auditor.is_suspect(self, number: Int) -> Bool { @theories.any(theory => theory.has(number)) }
+
+fn Auditor.is_list_right(self) -> Bool { @opening.lines.all(line => @listed(line) == @coins(line)) }
+
+// Takes a hint, and checks that all it says follows from what the player has been told.
+fn Auditor.take_hint(edit self) -> Advice {
+  screen = @player.press("h")
+  remark = read_scene(screen).remark
+  advice = understand(remark)
+  match advice {
+    :forget(numbers) => {
+      expect not numbers.is_empty()
+      for number in numbers {
+        expect not @is_suspect(number) and not @cleared.has(number)
+        expect remark.contains(" in the {@opening.room_names[@line(number).room]}. ")
+        @cleared.add(number)
+      }
+    }
+    :ask(number) => expect sure_recounts(@theories, @recounts_left()).has(number)
+    :gamble(numbers) => {
+      expect @theories.size > 1 and sure_recounts(@theories, @recounts_left()).is_empty()
+      expect numbers == chests_in_doubt(@theories)
+    }
+    :mend(number) => {
+      line = @line(number)
+      expect @theories == [@truth] and @truth.has(number) and @listed(line) != @coins(line)
+      expect remark.ends_with(": {slip_name(line.entry, @coins(line))}.")
+    }
+    :restore(number) => {
+      expect not @is_suspect(number) and @listed(@line(number)) != @line(number).entry
+      expect remark.contains("Type {number}= ")
+    }
+    :show => expect @theories == [@truth] and @is_list_right()
+  }
+
+  @check(screen)
+  advice
+}
+
+// Takes a hint and does as it says, short of showing the list.
+fn Auditor.follow_hint(edit self) -> Advice {
+  advice = @take_hint()
+  match advice {
+    :ask(number) => @recount(number)
+    :mend(number) => @correct(number, @coins(@line(number)))
+    :restore(number) => @restore(number)
+    :forget(_) | :gamble(_) | :show => {}
+  }
+
+  advice
+}
+
+// Follows the hints until they have nothing to add, and returns them all.
+fn Auditor.follow_hints(edit self) -> List<Advice> {
+  var heard = List<Advice>()
+  while heard.last() is not some(:show | :gamble(_)) {
+    expect heard.size < 40
+    heard.push(@follow_hint())
+  }
+
+  heard
+}
+
 type Amount = Int where 1 <= it <= 9990
 
 // A number picks one of the chests, or for `mend` one of the mistakes.
-type Move = recount(u8) | correct(u8, Amount) | restore(u8) | mend(u8)
+type Move = recount(u8) | correct(u8, Amount) | restore(u8) | mend(u8) | hint | follow_hint
 type Moves = List<Move> where it.size <= 16
 
 fn Auditor.chest(self, choice: u8) -> Int { 1 + choice % @opening.lines.size }
@@ -117,6 +211,8 @@ fn Auditor.make(edit self, move: Move) {
       number = @truth.keys()[choice % @truth.size]
       @correct(number, @coins(@line(number)))
     }
+    :hint => _ = @take_hint()
+    :follow_hint => _ = @follow_hint()
   }
 }
 
@@ -135,6 +231,37 @@ test "the screen agrees with the auditor's books, and only a right list wins" (
 ) {
   var auditor = Auditor(case_number, seed)
   for move in moves { auditor.make(move) }
-  is_right = auditor.opening.lines.all(line => auditor.listed(line) == auditor.coins(line))
-  expect auditor.player.press("s").contains("The list is right.") == is_right
+  expect auditor.player.press("s").contains("The list is right.") == auditor.is_list_right()
+}
+
+test "the dragon's words lead to a win, even from a list with a wrong correction" {
+  var auditor = Auditor(each(1..=7), each(0..6))
+  bystander = auditor.opening.lines.first_where(line => not auditor.is_suspect(line.number))
+  number = (bystander else panic("every chest is a suspect")).number
+  auditor.correct(number, 5)
+  heard = auditor.follow_hints()
+  expect heard.any(advice => advice is :ask(_)) and heard.has(:restore(number))
+  expect heard.last() == :show and auditor.player.press("s").contains("The list is right.")
+}
+
+test "once every recount is wasted, the hints own up to it and keep each suspect in play" {
+  var auditor = Auditor(each(1..=7), each(0..6))
+  for line in copy auditor.opening.lines {
+    if not auditor.is_suspect(line.number) { auditor.recount(line.number) }
+  }
+
+  expect auditor.follow_hints().last() is some(:gamble(_))
+}
+
+test "the hints stay true to the end, whatever was played before them" (
+  case_number: CaseNumber,
+  seed: u16,
+  moves: Moves,
+) {
+  var auditor = Auditor(case_number, seed)
+  for move in moves { auditor.make(move) }
+  theories = auditor.theories
+  is_in_reach =
+    theories.size == 1 or not sure_recounts(theories, auditor.recounts_left()).is_empty()
+  expect (auditor.follow_hints().last() == :show) == is_in_reach
 }

@@ -7,6 +7,9 @@ pub data Line { number: Int, room: Int, entry: Int, mark: Text }
 pub fn Line.is_cleared(self) -> Bool { @mark == "cleared" }
 
 pub data Scene {
+  // What the dragon is saying.
+  remark: Text,
+  room_names: List<Text>,
   lines: List<Line>,
   tallies: Map<Int, Int>,
   // What's written after "list" and after "gap" in each room, from the left.
@@ -27,6 +30,19 @@ pub fn number_near(text: Str, marker: Str, offset: Int) -> Int {
   words = text.words().list()
   at = words.find_where(word => word.starts_with(marker)) else panic("no {marker} in {text}")
   words[at + offset].trim_chars(ascii_set("#,.!")).to_int() else panic("no number near {marker}")
+}
+
+// The dragon's words are wrapped over the rows below the title, to the right of his picture.
+fn read_remark(screen: Str) -> Text {
+  rows = screen.lines()[1..5].map(row => row[row.first_chars(30).size..].trim())
+  (_, some(quoted)) = rows.join(" ").cut_text("“") else panic("he's silent in {screen}")
+  (remark, some(_)) = quoted.cut_text("”") else panic("he's cut off in {screen}")
+  remark
+}
+
+fn read_room_names(screen: Str) -> List<Text> {
+  tops = screen.lines().first_where(row => row.starts_with("╭")) else panic("no rooms")
+  tops.split_text("╮╭").map(top => top.replace("╭", "").replace("─", "").replace("╮", "").trim())
 }
 
 pub fn read_scene(screen: Str) -> Scene {
@@ -50,6 +66,8 @@ pub fn read_scene(screen: Str) -> Scene {
   status = screen.lines().first_where(row => row.contains("Patience")) else panic("no status")
   totals = screen.lines().first_where(row => row.contains("In all:")) else panic("no totals")
   Scene {
+    remark: read_remark(screen),
+    room_names: read_room_names(screen),
     lines,
     tallies,
     sums,
@@ -116,18 +134,17 @@ pub fn Scene.theories(self) -> List<Theory> {
   found
 }
 
-// Returns a chest that's in doubt, such that every outcome can be settled by the other recounts.
-pub fn sure_recount(theories: [Theory], recounts: Int) -> Int? {
-  if recounts == 0 { return none }
-  for number in Set.of(theories.flat_map(theory => theory.keys())) {
-    if theories.all(theory => theory.get(number) == theories[0].get(number)) { continue }
-    is_sure = theories.all(truth => {
-      left = theories.filter(theory => theory.get(number) == truth.get(number))
-      left.size == 1 or sure_recount(left, recounts - 1) is not none
-    })
+// The numbers of the chests that these theories disagree about, in order.
+pub fn chests_in_doubt(theories: [Theory]) -> List<Int> {
+  suspects = Set.of(theories.flat_map(theory => theory.keys())).keys().sorted()
+  suspects.filter(number => theories.any(theory => theory.get(number) != theories[0].get(number)))
+}
 
-    if is_sure { return number }
-  }
-
-  none
+// Returns each chest in doubt whose every outcome can be settled by the other recounts.
+pub fn sure_recounts(theories: [Theory], recounts: Int) -> List<Int> {
+  if recounts == 0 { return [] }
+  chests_in_doubt(theories).filter(number => theories.all(truth => {
+    left = theories.filter(theory => theory.get(number) == truth.get(number))
+    left.size == 1 or not sure_recounts(left, recounts - 1).is_empty()
+  }))
 }

@@ -1,5 +1,5 @@
 import ./app { CaseNumber }
-import ./detective { number_near, read_scene, sure_recount }
+import ./detective { number_near, read_scene, sure_recounts }
 import ./player { Player }
 
 test "the first case is 270 over in one room" {
@@ -194,7 +194,7 @@ test "a detective who sees only the screen wins every case, and no hint clears a
     }
 
     if theories.size == 1 { break }
-    number = sure_recount(theories, recounts) else panic("this case would take luck")
+    number = sure_recounts(theories, recounts).first() else panic("this case would take luck")
     coins = number_near(player.press("{number}\r"), "holds", 1)
     entry = (scene.lines.first_where(line => line.number == number) else panic("not listed")).entry
     theories.retain(theory => (theory.get(number) else entry) == coins)
