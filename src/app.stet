@@ -69,7 +69,12 @@ table stars_after(hint_count: Size) -> Size {
 }
 
 // What winning this case is worth, after the hints that have been taken.
-pub fn App.case_stars(self) -> Size { stars_after(@inquiry.hints.size) }
+pub fn App.case_stars(self) -> Size {
+  // A case is worth three stars, and the first and third hints each cost one.
+  claim result == 3 - [1, 3].count(costly => costly <= @inquiry.hints.size)
+
+  stars_after(@inquiry.hints.size)
+}
 
 pub fn App.present(edit self) {
   @draft = Draft.new()

@@ -13,6 +13,7 @@ type Auditor {
   corrections: Map<Int, Int> = Map(),
   recounted: Set<Int> = Set(),
   cleared: Set<Int> = Set(),
+  hints_heard: Set<Text> = Set(),
 }
 
 // He reads the answer by giving up in a second game with the same seed.
@@ -139,6 +140,7 @@ fn Auditor.is_list_right(self) -> Bool { @opening.lines.all(line => @listed(line
 fn Auditor.take_hint(edit self) -> Advice {
   screen = @player.press("h")
   remark = read_scene(screen).remark
+  @hints_heard.add(remark)
   advice = understand(remark)
   match advice {
     :forget(numbers) => {
@@ -194,6 +196,27 @@ fn Auditor.follow_hints(edit self) -> List<Advice> {
   heard
 }
 
+// Shows the list, checks the verdict and the stars, and returns whether the case was won.
+fn Auditor.show_list(edit self) -> Bool {
+  screen = @player.press("s")
+  stars = match @hints_heard.size {
+    0 => "★★★"
+    1 | 2 => "★★☆"
+    else => "★☆☆"
+  }
+
+  is_won = @is_list_right()
+  expect screen.contains("The list is right. {stars}") == is_won
+  expect number_near(screen, "★", 1) == if is_won { stars.count("★") } else { 0 }
+
+  lines = @opening.lines
+  is_balanced = @error_in(lines) == 0
+    and @opening.tallies.all((room, _) => @error_in(lines.filter(line => line.room == room)) == 0)
+  expect screen.contains("The dragon smolders.") == (is_balanced and not is_won)
+  if not is_balanced { @check(screen) }
+  is_won
+}
+
 type Amount = Int where 1 <= it <= 9990
 
 // A number picks one of the chests, or for `mend` one of the mistakes.
@@ -221,7 +244,7 @@ test "every gap is the effect of the mistakes that remain, as each is put right"
   screen = auditor.player.press("")
   auditor.check(screen)
   for mistake in 0..auditor.truth.size { auditor.make(:mend(u8(mistake))) }
-  expect auditor.player.press("s").contains("The list is right.")
+  expect auditor.show_list()
 }
 
 test "the screen agrees with the auditor's books, and only a right list wins" (
@@ -231,7 +254,7 @@ test "the screen agrees with the auditor's books, and only a right list wins" (
 ) {
   var auditor = Auditor(case_number, seed)
   for move in moves { auditor.make(move) }
-  expect auditor.player.press("s").contains("The list is right.") == auditor.is_list_right()
+  _ = auditor.show_list()
 }
 
 test "the dragon's words lead to a win, even from a list with a wrong correction" {
@@ -241,7 +264,7 @@ test "the dragon's words lead to a win, even from a list with a wrong correction
   auditor.correct(number, 5)
   heard = auditor.follow_hints()
   expect heard.any(advice => advice is :ask(_)) and heard.has(:restore(number))
-  expect heard.last() == :show and auditor.player.press("s").contains("The list is right.")
+  expect heard.last() == :show and auditor.show_list()
 }
 
 test "once every recount is wasted, the hints own up to it and keep each suspect in play" {
@@ -264,4 +287,27 @@ test "the hints stay true to the end, whatever was played before them" (
   is_in_reach =
     theories.size == 1 or not sure_recounts(theories, auditor.recounts_left()).is_empty()
   expect (auditor.follow_hints().last() == :show) == is_in_reach
+  _ = auditor.show_list()
+}
+
+test "a list that fits any other explanation loses" {
+  var auditor = Auditor(each(1..=7), each(0..3))
+  rival = auditor.theories.first_where(theory => theory != auditor.truth) else panic("no rival")
+  for number, coins in copy rival { auditor.correct(number, coins) }
+  expect not auditor.show_list() and auditor.player.app.inquiry.stage is :lost
+}
+
+test "the first and third hints each cost a star" {
+  var auditor = Auditor(5, 1)
+  hint_count = each(0..=5)
+  for _ in 0..hint_count { _ = auditor.follow_hint() }
+  for mistake in 0..auditor.truth.size { auditor.make(:mend(u8(mistake))) }
+  expect auditor.show_list() and auditor.player.app.stars == [3, 2, 2, 1, 1, 1][hint_count]
+}
+
+test "hearing a hint again is free" {
+  var auditor = Auditor(1, 1)
+  for _ in 0..5 { _ = auditor.take_hint() }
+  auditor.make(:mend(0))
+  expect auditor.show_list() and auditor.player.app.stars == 2
 }

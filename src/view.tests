@@ -110,6 +110,16 @@ test "a wrong list that balances loses, and the level is dealt again" {
   expect player.app.inquiry.stage is :open and player.app.inquiry.ledger().entries != before
 }
 
+test "a case that's given up keeps the earlier stars, and its new deal starts afresh" {
+  var player = Player(1)
+  _ = player.press("{player.answer()}sn")
+  screen = player.press("hhh1\r2=5\r3gyn")
+  expect screen.contains("Case 2 of 7") and screen.contains("★ 3")
+  expect screen.contains("● 1 recount left") and screen.contains(" > _")
+  expect read_scene(screen).lines.all(line => line.mark.is_empty())
+  expect player.press("{player.answer()}s").contains("★ 6")
+}
+
 test "giving up and quitting both ask first" {
   var player = Player(1)
   _ = player.press("gnq1\rn")
