@@ -1,9 +1,10 @@
-// Makes up a case for a level. Nothing here has to be trusted, since a Mystery checks its own
-// rules. This only has to make cases that are fun, and make them soon.
+// Makes up a case for a level. The proposals don't have to be trusted, since a Mystery checks its
+// own rules and `deal` checks the rest. They only have to be fun, and to pass soon.
 import random { Rng }
 import ./levels { Level, Plot }
 import ./mystery { Chest, Mystery, RoomPlan }
 import ./slips { Kind, Slip }
+import ./strategy { is_settled }
 
 const room_names: List<Text> = [
   "Great Hall", "Grotto", "Crypt", "Lava Shelf", "Bone Cellar", "Old Mine", "Nest", "Bell Tower",
@@ -94,6 +95,8 @@ fn fill_rooms(level: Level, edit rng: Rng) -> List<List<Chest>> {
 }
 
 fn propose(level: Level, edit rng: Rng) -> Mystery? {
+  claim if result is some(mystery) { mystery.recounts == level.recounts }
+
   rooms = fill_rooms(level, edit rng)
   names = rng.sample(room_names, rooms.size)
   var order = List.filled_by(rooms.size, room => room)
@@ -115,10 +118,23 @@ fn propose(level: Level, edit rng: Rng) -> Mystery? {
 // No mistake may hide behind another that cancels it, and there has to be something to recount.
 fn is_worth_playing(mystery: Mystery) -> Bool {
   gaps = mystery.chests.map(chest => chest.gap()).filter(gap => gap != 0)
-  gaps.sum() != 0 and not gaps.any(gap => gaps.has(-gap)) and mystery.explanations.size > 1
+  mystery.ledger.gap(mystery.ledger.as_listed()) != 0
+    and not gaps.any(gap => gaps.has(-gap))
+    and not is_settled(mystery.explanations)
 }
 
 pub fn deal(level: Level, edit rng: Rng) -> Mystery {
+  claim result.recounts == level.recounts
+
+  // The list is never off by 0, and no mistake cancels another.
+  claim result.ledger.entries.sum() != result.ledger.total
+  claim every one in result.chests {
+    every other in result.chests { one.slip is none or one.gap() + other.gap() != 0 }
+  }
+
+  // The evidence alone never gives the answer away.
+  claim any hoard in result.explanations { hoard != result.truth }
+
   loop {
     if propose(level, edit rng) is some(mystery) and is_worth_playing(mystery) { return mystery }
   }

@@ -45,6 +45,7 @@ pub type Mystery {
 // this many recounts.
 pub fn Mystery.new(chests: List<Chest>, plans: [RoomPlan], recounts: Size) -> Mystery? {
   require plans.all(plan => plan.end <= chests.size)
+  claim if result is some(mystery) { mystery.chests == chests and mystery.recounts == recounts }
 
   truth = chests.map(chest => chest.coins)
   entries = chests.map(chest => chest.entry)
