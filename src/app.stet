@@ -39,6 +39,19 @@ pub fn App.command(self) -> Command? { @draft.command(@inquiry.list.size) }
 
 // Carries out the line that has been typed.
 pub fn App.enter(edit self) {
+  // Only a correction or its undoing changes the list, and only at the chest that was typed.
+  claim @inquiry.list == match (old self).command() {
+    some(:correct(chest, coins)) => (old @inquiry.list).with_item_at(chest, coins)
+    some(:restore(chest)) =>
+      (old @inquiry.list).with_item_at(chest, @inquiry.ledger().entries[chest])
+    else => old @inquiry.list
+  }
+
+  // Only asking for a recount uses one up, and it's of the chest that was typed.
+  claim @inquiry.recounted == old @inquiry.recounted
+    or ((old self).command() is some(:recount(chest))
+      and @inquiry.recounted == old @inquiry.recounted + [chest])
+
   command = @command() else return
   @draft = Draft.new()
   match command {

@@ -28,6 +28,9 @@ pub type Inquiry {
     identical(@mystery, old @mystery) and @recounted.size >= (old @recounted).size
   }
 
+  // There's no second try at a case that's over.
+  claim every method { old @stage is :open or identical(self, old self) }
+
   // A hint never dismisses a chest that could still explain the difference.
   claim every chest in @dismissed { not could_be_wrong(self, chest) }
 
@@ -49,6 +52,7 @@ pub spec fn could_be_wrong(inquiry: Inquiry, chest: Int) -> Bool {
 }
 
 pub fn Inquiry.new(take mystery: Mystery) -> Inquiry {
+  claim identical(result.mystery, old mystery) and result.stage is :open
   claim result.recounts_left() == (old mystery).recounts
 
   // The gaps that the screen works out for a new case are those that were planted.
@@ -65,7 +69,11 @@ pub fn Inquiry.new(take mystery: Mystery) -> Inquiry {
 
 pub fn Inquiry.ledger(self) -> read Ledger { @mystery.ledger }
 
-pub fn Inquiry.recounts_left(self) -> Size { @mystery.recounts - @recounted.size }
+pub fn Inquiry.recounts_left(self) -> Size {
+  claim result + @recounted.size == @mystery.recounts
+
+  @mystery.recounts - @recounted.size
+}
 
 // What this chest holds, if it has been recounted.
 pub fn Inquiry.known_contents(self, chest: Size) -> Coins? {
@@ -85,6 +93,8 @@ pub fn Inquiry.explanations(self) -> List<Hoard> {
 
 // Every chest and its slip, once the case is over.
 pub fn Inquiry.solution(self) -> [Chest]? {
+  claim (result is none) == (@stage is :open)
+
   if @stage is :open { none } else { @mystery.chests[..] }
 }
 
@@ -95,6 +105,7 @@ pub fn Inquiry.recount(edit self, chest: Size) -> Recount {
   claim (result is :counted(_))
     == ((old self).recounts_left() > 0 and not (old @recounted).has(chest))
   claim @recounted == if result is :counted(_) { old @recounted + [chest] } else { old @recounted }
+  claim identical(self, Inquiry { ..old self, recounted: @recounted })
 
   if @known_contents(chest) is some(coins) { return :already_counted(coins) }
   if @recounts_left() == 0 { return :out_of_patience }
@@ -105,7 +116,10 @@ pub fn Inquiry.recount(edit self, chest: Size) -> Recount {
 // A hint that has been given before isn't counted again.
 pub fn Inquiry.take_hint(edit self) -> Hint {
   require @stage is :open
-  claim if result is :dismiss(_, chests) { @dismissed == old @dismissed + chests }
+  claim @dismissed
+    == if result is :dismiss(_, chests) { old @dismissed + chests } else { old @dismissed }
+  claim @hints == if (old @hints).has(result) { old @hints } else { old @hints + [result] }
+  claim identical(self, Inquiry { ..old self, dismissed: @dismissed, hints: @hints })
 
   hint = next_hint(self)
   prove still_explains(self, @mystery.truth)
@@ -116,6 +130,10 @@ pub fn Inquiry.take_hint(edit self) -> Hint {
 
 pub fn Inquiry.correct(edit self, chest: Size, coins: Coins) {
   require @stage is :open and chest < @list.size
+
+  // It changes just this chest, to just this amount.
+  claim @list == (old @list).with_item_at(chest, coins)
+  claim identical(self, Inquiry { ..old self, list: @list })
 
   @list[chest] = coins
 }
@@ -136,6 +154,7 @@ pub fn Inquiry.present(edit self) {
   require @stage is :open
   claim (@stage is :won) == (old @list == old @mystery.truth)
   claim (@stage is :open) == not (old self).is_balanced()
+  claim identical(self, Inquiry { ..old self, stage: @stage })
 
   if @is_balanced() {
     @stage = if @list == @mystery.truth { :won } else { :lost }
@@ -144,6 +163,7 @@ pub fn Inquiry.present(edit self) {
 
 pub fn Inquiry.give_up(edit self) {
   require @stage is :open
+  claim identical(self, Inquiry { ..old self, stage: :lost })
 
   @stage = :lost
 }
