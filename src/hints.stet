@@ -1,6 +1,6 @@
 // Chooses a hint. This module can't see the truth, so a hint is only what the player could have
 // worked out.
-import ./inquiry { Inquiry, could_be_wrong }
+import ./inquiry { Inquiry, could_be_wrong, has_one_explanation, is_undecided, still_explains }
 import ./ledger { Hoard, Room }
 import ./slips { Slip }
 import ./strategy { is_in_doubt, is_settled, safe_recount }
@@ -14,12 +14,31 @@ pub type Hint =
   | restore(Size)
   | present
 
+// All that the dragon says in this hint follows from what the player has been told.
+pub spec fn is_warranted(inquiry: Inquiry, hint: Hint) -> Bool {
+  entries = inquiry.ledger().entries
+  match hint {
+    :dismiss(_, chests) => every chest in chests { not could_be_wrong(inquiry, chest) }
+    :recount(chest) => is_undecided(inquiry, chest)
+    :gamble(chests) => every chest: Size { chests.has(chest) == is_undecided(inquiry, chest) }
+    :culprit(chest, slip) => has_one_explanation(inquiry)
+      and chest < entries.size
+      and every hoard: Hoard {
+        if still_explains(inquiry, hoard) {
+          slip.miscopy(hoard[chest]) == entries[chest] and inquiry.list[chest] != hoard[chest]
+        }
+      }
+    :restore(chest) => chest < entries.size
+      and not could_be_wrong(inquiry, chest)
+      and inquiry.list[chest] != entries[chest]
+    :present => every hoard: Hoard { still_explains(inquiry, hoard) == (hoard == inquiry.list) }
+  }
+}
+
 // Hints first thin out the rooms that don't balance, then guide the recounts, and then name the
 // mistakes.
 pub fn next_hint(inquiry: Inquiry) -> Hint {
-  claim if result is :dismiss(_, chests) {
-    every chest in chests { not could_be_wrong(inquiry, chest) }
-  }
+  claim is_warranted(inquiry, result)
 
   hoards = inquiry.explanations()
   for room in inquiry.ledger().rooms {
@@ -57,6 +76,10 @@ fn newly_cleared(inquiry: Inquiry, hoards: [Hoard], room: Room) -> List<Size> {
 
 // Points at the first entry that differs from the one hoard that's left.
 fn next_correction(inquiry: Inquiry, hoard: Hoard) -> Hint {
+  proved require still_explains(inquiry, hoard) and has_one_explanation(inquiry)
+  claim result is :culprit(_, _) | :restore(_) | :present
+  claim is_warranted(inquiry, result)
+
   for chest, entry in inquiry.ledger().entries {
     if inquiry.list[chest] == hoard[chest] { continue }
     slip =

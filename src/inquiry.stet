@@ -51,6 +51,23 @@ pub spec fn could_be_wrong(inquiry: Inquiry, chest: Int) -> Bool {
   }
 }
 
+// Two explanations that are still standing disagree about this chest.
+pub spec fn is_undecided(inquiry: Inquiry, chest: Int) -> Bool {
+  any one: Hoard {
+    any other: Hoard {
+      still_explains(inquiry, one)
+        and still_explains(inquiry, other)
+        and one.get(chest) != other.get(chest)
+    }
+  }
+}
+
+pub spec fn has_one_explanation(inquiry: Inquiry) -> Bool {
+  every hoard: Hoard {
+    still_explains(inquiry, hoard) == (hoard == inquiry.mystery.truth)
+  }
+}
+
 pub fn Inquiry.new(take mystery: Mystery) -> Inquiry {
   claim identical(result.mystery, old mystery) and result.stage is :open
   claim result.recounts_left() == (old mystery).recounts
@@ -85,6 +102,7 @@ pub fn Inquiry.known_contents(self, chest: Size) -> Coins? {
 // The hoards that fit all that the player has been told.
 pub fn Inquiry.explanations(self) -> List<Hoard> {
   claim every hoard: Hoard { result.has(hoard) == still_explains(self, hoard) }
+  claim result.has(@mystery.truth)
 
   @mystery.explanations.filter(
     hoard => @recounted.all(chest => hoard.get(chest) == @mystery.truth.get(chest))
@@ -120,6 +138,14 @@ pub fn Inquiry.take_hint(edit self) -> Hint {
     == if result is :dismiss(_, chests) { old @dismissed + chests } else { old @dismissed }
   claim @hints == if (old @hints).has(result) { old @hints } else { old @hints + [result] }
   claim identical(self, Inquiry { ..old self, dismissed: @dismissed, hints: @hints })
+
+  // Whoever does as a hint says never spoils a right entry, and never shows a wrong list.
+  claim match result {
+    :culprit(chest, slip) => @mystery.chests[chest].slip == slip
+    :restore(chest) => @mystery.chests[chest].slip is none
+    :present => @list == @mystery.truth
+    :dismiss(_, _) | :recount(_) | :gamble(_) => true
+  }
 
   hint = next_hint(self)
   prove still_explains(self, @mystery.truth)

@@ -29,7 +29,7 @@ pub fn can_settle(hoards: [Hoard], chest_count: Size, recounts: Size) -> Bool {
 // Finds a chest whose recount, however it comes out, leaves a case that the other recounts settle.
 pub fn safe_recount(hoards: [Hoard], chest_count: Size, recounts: Size) -> Size? {
   claim if result is some(chest) {
-    recounts > 0 and chest < chest_count and every truth in hoards {
+    recounts > 0 and chest < chest_count and is_in_doubt(hoards, chest) and every truth in hoards {
       is_settled_within(left_after(hoards, chest, truth), chest_count, recounts - 1)
     }
   }
