@@ -1,6 +1,9 @@
 // Chooses a hint. This module can't see the truth, so a hint is only what the player could have
 // worked out.
-import ./inquiry { Inquiry, could_be_wrong, has_one_explanation, is_undecided, still_explains }
+import ./inquiry {
+  Inquiry, can_be_settled, could_be_wrong, has_one_explanation, is_undecided, is_wise_recount,
+  still_explains,
+}
 import ./ledger { Hoard, Room }
 import ./slips { Slip }
 import ./strategy { is_in_doubt, is_settled, safe_recount }
@@ -19,8 +22,9 @@ pub spec fn is_warranted(inquiry: Inquiry, hint: Hint) -> Bool {
   entries = inquiry.ledger().entries
   match hint {
     :dismiss(_, chests) => every chest in chests { not could_be_wrong(inquiry, chest) }
-    :recount(chest) => is_undecided(inquiry, chest)
-    :gamble(chests) => every chest: Size { chests.has(chest) == is_undecided(inquiry, chest) }
+    :recount(chest) => is_undecided(inquiry, chest) and is_wise_recount(inquiry, chest)
+    :gamble(chests) => not can_be_settled(inquiry)
+      and every chest: Size { chests.has(chest) == is_undecided(inquiry, chest) }
     :culprit(chest, slip) => has_one_explanation(inquiry)
       and chest < entries.size
       and every hoard: Hoard {
@@ -53,9 +57,21 @@ pub fn next_hint(inquiry: Inquiry) -> Hint {
     return :recount(chest)
   }
 
-  :gamble(
-    List.filled_by(chest_count, chest => Size(chest)).filter(chest => is_in_doubt(hoards, chest))
-  )
+  :gamble(chests_in_doubt(inquiry, hoards))
+}
+
+// The chests that the explanations disagree about.
+fn chests_in_doubt(inquiry: Inquiry, hoards: [Hoard]) -> List<Size> {
+  proved require every hoard: Hoard { hoards.has(hoard) == still_explains(inquiry, hoard) }
+  claim every chest: Size { result.has(chest) == is_undecided(inquiry, chest) }
+
+  chests = List.filled_by(inquiry.list.size, chest => Size(chest))
+  prove every chest: Size { is_in_doubt(hoards, chest) == is_undecided(inquiry, chest) }
+  prove every chest: Size {
+    if is_in_doubt(hoards, chest) { chest < chests.size and chests[chest] == chest }
+  }
+
+  chests.filter(chest => is_in_doubt(hoards, chest))
 }
 
 // The chests in this room that are right in every explanation, and that aren't yet marked as such.

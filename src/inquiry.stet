@@ -1,9 +1,10 @@
 // A case as it's being played: the recounts, the corrections and the verdict. The truth is private
 // to this module, so the screen can show only what the player has earned.
-import ./hints { Hint, next_hint }
+import ./hints { Hint, is_warranted, next_hint }
 import ./ledger { Hoard, Ledger, explains }
-import ./mystery { Chest, Mystery, planted_effect }
+import ./mystery { Chest, Mystery, only_its_own_slip_fits, planted_effect }
 import ./slips { Coins }
+import ./strategy { fewer_hoards_are_settled, is_settled_within, is_worth_recounting, left_after }
 
 pub type Stage = open | won | lost
 
@@ -26,6 +27,11 @@ pub type Inquiry {
   // The hoard never changes under the player, and a recount is never given back.
   claim every method {
     identical(@mystery, old @mystery) and @recounted.size >= (old @recounted).size
+  }
+
+  // Only a recount can put the answer out of reach.
+  claim every method {
+    if can_be_settled(old self) and @recounted == old @recounted { can_be_settled(self) }
   }
 
   // There's no second try at a case that's over.
@@ -68,9 +74,28 @@ pub spec fn has_one_explanation(inquiry: Inquiry) -> Bool {
   }
 }
 
+// The hoards that still explain the evidence, as a list.
+pub spec fn standing(inquiry: Inquiry) -> [Hoard] {
+  claim every hoard: Hoard { result.has(hoard) == still_explains(inquiry, hoard) }
+
+  inquiry.mystery.explanations.filter(
+    hoard => inquiry.recounted.all(chest => hoard.get(chest) == inquiry.mystery.truth.get(chest))
+  )
+}
+
+// The recounts that are left can settle the case without luck, whichever explanation is true.
+pub spec fn can_be_settled(inquiry: Inquiry) -> Bool {
+  is_settled_within(standing(inquiry), inquiry.list.size, inquiry.recounts_left())
+}
+
+// This chest is in doubt, and whatever it holds, the case can be settled after its recount.
+pub spec fn is_wise_recount(inquiry: Inquiry, chest: Int) -> Bool {
+  is_worth_recounting(standing(inquiry), chest, inquiry.list.size, inquiry.recounts_left())
+}
+
 pub fn Inquiry.new(take mystery: Mystery) -> Inquiry {
   claim identical(result.mystery, old mystery) and result.stage is :open
-  claim result.recounts_left() == (old mystery).recounts
+  claim result.recounts_left() == (old mystery).recounts and can_be_settled(result)
 
   // The gaps that the screen works out for a new case are those that were planted.
   claim result.ledger().gap(result.list) == planted_effect((old mystery).chests)
@@ -102,7 +127,7 @@ pub fn Inquiry.known_contents(self, chest: Size) -> Coins? {
 // The hoards that fit all that the player has been told.
 pub fn Inquiry.explanations(self) -> List<Hoard> {
   claim every hoard: Hoard { result.has(hoard) == still_explains(self, hoard) }
-  claim result.has(@mystery.truth)
+  claim result.has(@mystery.truth) and result == standing(self)
 
   @mystery.explanations.filter(
     hoard => @recounted.all(chest => hoard.get(chest) == @mystery.truth.get(chest))
@@ -125,9 +150,23 @@ pub fn Inquiry.recount(edit self, chest: Size) -> Recount {
   claim @recounted == if result is :counted(_) { old @recounted + [chest] } else { old @recounted }
   claim identical(self, Inquiry { ..old self, recounted: @recounted })
 
+  // A recount that a hint would name is granted, and keeps the answer within reach.
+  claim if is_wise_recount(old self, chest) { result is :counted(_) and can_be_settled(self) }
+
   if @known_contents(chest) is some(coins) { return :already_counted(coins) }
   if @recounts_left() == 0 { return :out_of_patience }
   @recounted.push(chest)
+  prove if is_wise_recount(old self, chest) { can_be_settled(self) } by {
+    prove standing(old self).has(@mystery.truth)
+    fewer_hoards_are_settled(
+      standing(self),
+      left_after(standing(old self), chest, @mystery.truth),
+      @list.size,
+      @recounts_left(),
+      @recounts_left(),
+    )
+  }
+
   :counted(@mystery.truth[chest])
 }
 
@@ -138,6 +177,7 @@ pub fn Inquiry.take_hint(edit self) -> Hint {
     == if result is :dismiss(_, chests) { old @dismissed + chests } else { old @dismissed }
   claim @hints == if (old @hints).has(result) { old @hints } else { old @hints + [result] }
   claim identical(self, Inquiry { ..old self, dismissed: @dismissed, hints: @hints })
+  claim is_warranted(old self, result)
 
   // Whoever does as a hint says never spoils a right entry, and never shows a wrong list.
   claim match result {
@@ -149,6 +189,7 @@ pub fn Inquiry.take_hint(edit self) -> Hint {
 
   hint = next_hint(self)
   prove still_explains(self, @mystery.truth)
+  proof if hint is :culprit(chest, _) { only_its_own_slip_fits(@mystery.chests[chest]) }
   if hint is :dismiss(_, chests) { @dismissed.extend(chests) }
   @hints.push_unique(hint)
   hint

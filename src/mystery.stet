@@ -11,6 +11,13 @@ pub fn Chest.gap(self) -> Int { @entry - @coins }
 
 pub fn Chest.kind(self) -> Kind? { @slip.map(made => made.kind) }
 
+// No two slips turn a number into the same entry, so the one that fits is the one that was made.
+pub proof fn only_its_own_slip_fits(chest: Chest) {
+  claim every slip: Slip {
+    (slip.miscopy(chest.coins) == chest.entry) == (chest.slip == slip)
+  }
+}
+
 pub data RoomPlan { name: Text, first: Size, end: Size, is_scorched: Bool } where first < end
 
 pub spec fn planted_effect(chests: [Chest]) -> Int {
