@@ -1,8 +1,8 @@
 // A case as it's being played: the recounts, the corrections and the verdict. The truth is private
 // to this module, so the screen can show only what the player has earned.
 import ./hints { Hint, is_warranted, next_hint }
-import ./ledger { Hoard, Ledger, explains }
-import ./mystery { Chest, Mystery, only_its_own_slip_fits, planted_effect }
+import ./ledger { Hoard, Ledger, Room, explains, held_in, scorched_gap_is_in_the_burnt_rooms }
+import ./mystery { Chest, Mystery, only_its_own_slip_fits, planted_effect, slips_add_up }
 import ./slips { Coins }
 import ./strategy { fewer_hoards_are_settled, is_settled_within, is_worth_recounting, left_after }
 
@@ -105,8 +105,40 @@ pub fn Inquiry.new(take mystery: Mystery) -> Inquiry {
     }
   }
 
+  claim result.ledger().scorched_gap(result.list) == result.ledger().rooms.sum(room => {
+    if room.tally is none { planted_effect((old mystery).chests[room.first..room.end]) } else { 0 }
+  })
+
   list = mystery.ledger.as_listed()
+  proof scorched_gap_is_in_the_burnt_rooms(mystery.ledger, list, mystery.truth)
+  prove every room in mystery.ledger.rooms {
+    held_in(room, list) - held_in(room, mystery.truth)
+      == planted_effect(mystery.chests[room.first..room.end])
+  } by {
+    slips_add_up(mystery.chests[room.first..room.end])
+  }
+
   Inquiry { mystery, list }
+}
+
+// After any corrections, each gap is how far the list is still over the truth in its chests.
+pub proof fn gaps_follow_the_corrections(inquiry: Inquiry) {
+  claim inquiry.ledger().gap(inquiry.list) == inquiry.list.sum() - inquiry.mystery.truth.sum()
+  claim every room in inquiry.ledger().rooms {
+    if room.tally is not none {
+      room.gap(inquiry.list) is some(gap) and gap == error_in(inquiry, room)
+    }
+  }
+
+  claim inquiry.ledger().scorched_gap(inquiry.list)
+    == inquiry.ledger().rooms
+      .sum(room => if room.tally is none { error_in(inquiry, room) } else { 0 })
+
+  scorched_gap_is_in_the_burnt_rooms(inquiry.ledger(), inquiry.list, inquiry.mystery.truth)
+}
+
+pub spec fn error_in(inquiry: Inquiry, room: Room) -> Int {
+  held_in(room, inquiry.list) - held_in(room, inquiry.mystery.truth)
 }
 
 pub fn Inquiry.ledger(self) -> read Ledger { @mystery.ledger }

@@ -21,7 +21,26 @@ pub fn Room.gap(self, list: [Coins]) -> Int? { list[@first..@end].sum() - try @t
 
 // The part of the gap that the legible tallies don't account for.
 pub fn Ledger.scorched_gap(self, list: [Coins]) -> Int {
-  @gap(list) - @rooms.filter_map(room => room.gap(list)).sum()
+  require list.size == @entries.size
+  claim result == list.sum() - @total - @rooms.sum(room => legible_gap(room, list))
+
+  @gap(list) - @rooms.sum(room => room.gap(list) else 0)
+}
+
+spec fn legible_gap(room: Room, list: [Coins]) -> Int {
+  if room.tally is some(tally) { held_in(room, list) - tally } else { 0 }
+}
+
+pub spec fn held_in(room: Room, hoard: [Coins]) -> Int {
+  if room.end <= hoard.size { hoard[room.first..room.end].sum() } else { 0 }
+}
+
+// The rooms follow one another from the first chest to the last, so each chest is in just one.
+pub spec fn is_divided_into(chest_count: Int, rooms: [Room]) -> Bool {
+  rooms.size > 0
+    and rooms[0].first == 0
+    and rooms[rooms.size - 1].end == chest_count
+    and every at in 1..rooms.size { rooms[at].first == rooms[at - 1].end }
 }
 
 // The clerk's list, as a hoard that the player can correct.
@@ -132,4 +151,25 @@ pub fn Ledger.explanations(self) -> List<Hoard> {
   }
 
   starts.filter(hoard => hoard.sum() == @total and count_wrong(@entries, hoard) == @mistake_count)
+}
+
+// Whichever explanation is true, the scorched gap is how far the list is over it in those rooms.
+pub proof fn scorched_gap_is_in_the_burnt_rooms(ledger: Ledger, list: [Coins], truth: [Coins]) {
+  require is_divided_into(ledger.entries.size, ledger.rooms)
+  require explains(ledger, truth) and list.size == truth.size
+  claim ledger.scorched_gap(list) == ledger.rooms.sum(room => {
+    if room.tally is none { held_in(room, list) - held_in(room, truth) } else { 0 }
+  })
+
+  rooms_add_up(ledger.rooms, list, list.size)
+  rooms_add_up(ledger.rooms, truth, truth.size)
+}
+
+proof fn rooms_add_up(rooms: [Room], hoard: [Coins], end: Int) {
+  require is_divided_into(end, rooms) and end <= hoard.size
+  claim rooms.sum(room => held_in(room, hoard)) == hoard[..end].sum()
+
+  if rooms.size > 1 {
+    rooms_add_up(rooms[..rooms.size - 1], hoard, rooms[rooms.size - 1].first)
+  }
 }

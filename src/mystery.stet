@@ -1,5 +1,5 @@
 // One case: the truth, and the evidence that follows from it.
-import ./ledger { Hoard, Ledger, Room, explains, wrong_count }
+import ./ledger { Hoard, Ledger, Room, explains, is_divided_into, wrong_count }
 import ./slips { Coins, Entry, Kind, Slip, effect }
 import ./strategy { can_settle, is_settled_within }
 
@@ -20,6 +20,12 @@ pub proof fn only_its_own_slip_fits(chest: Chest) {
 
 pub data RoomPlan { name: Text, first: Size, end: Size, is_scorched: Bool } where first < end
 
+fn covers_each_chest_once(plans: [RoomPlan], chest_count: Size) -> Bool {
+  plans.first()?.first == 0
+    and plans.last()?.end == chest_count
+    and every at in 1..plans.size { plans[at].first == plans[at - 1].end }
+}
+
 pub spec fn planted_effect(chests: [Chest]) -> Int {
   chests.sum(chest => if chest.slip is some(made) { effect(made, chest.coins) } else { 0 })
 }
@@ -33,6 +39,7 @@ pub type Mystery {
 }
   claim @truth == @chests.map(chest => chest.coins)
   claim @ledger.entries == @chests.map(chest => chest.entry)
+  claim is_divided_into(@chests.size, @ledger.rooms)
 
   // The gap, overall and in each room, is exactly the combined effect of the planted mistakes.
   claim @ledger.entries.sum() - @ledger.total == planted_effect(@chests)
@@ -52,6 +59,7 @@ pub type Mystery {
 // this many recounts.
 pub fn Mystery.new(chests: List<Chest>, plans: [RoomPlan], recounts: Size) -> Mystery? {
   require plans.all(plan => plan.end <= chests.size)
+  require covers_each_chest_once(plans, chests.size)
   claim if result is some(mystery) { mystery.chests == chests and mystery.recounts == recounts }
 
   truth = chests.map(chest => chest.coins)
@@ -82,7 +90,7 @@ pub fn Mystery.new(chests: List<Chest>, plans: [RoomPlan], recounts: Size) -> My
   Mystery { chests, truth, ledger, explanations, recounts }
 }
 
-proof fn slips_add_up(chests: [Chest]) {
+pub proof fn slips_add_up(chests: [Chest]) {
   claim chests.map(chest => chest.entry).sum() - chests.map(chest => chest.coins).sum()
     == planted_effect(chests)
 
