@@ -1,7 +1,9 @@
 // An auditor who knows the answer plays carelessly, keeps books of his own, and checks the screen
 // against them after every move. Like the detective, he learns all that he knows from the screen.
 import ./app { CaseNumber }
-import ./detective { Line, Scene, Theory, chests_in_doubt, number_near, read_scene, sure_recounts }
+import ./detective {
+  Line, Scene, Theory, chests_in_doubt, number_near, other_readings, read_scene, sure_recounts,
+}
 import ./player { Player }
 
 type Auditor {
@@ -310,4 +312,34 @@ test "hearing a hint again is free" {
   for _ in 0..5 { _ = auditor.take_hint() }
   auditor.make(:mend(0))
   expect auditor.show_list() and auditor.player.app.stars == 2
+}
+
+test "the lens shows all that an entry could stand for, and nothing else" {
+  var auditor = Auditor(each(6, 7), each(0..3))
+  for line in copy auditor.opening.lines {
+    screen = auditor.player.press("\x1b{line.number}")
+    (_, some(below)) = screen.cut_text("could stand for:") else panic("no lens in {screen}")
+    shown = below.words().list().join(" ")
+    readings = other_readings(line.entry)
+    expect shown.count(" gap ") == readings.size
+    for coins in readings {
+      expect " {shown}".contains(
+        " {coins} {slip_name(line.entry, coins)} gap {gap_text(line.entry - coins)} "
+      )
+    }
+
+    auditor.check(screen)
+  }
+}
+
+test "the answer gives each mistake's chest, entry, kind and gap" {
+  var auditor = Auditor(each(1..=7), each(0..3))
+  shown = auditor.player.press("gy").words().list().join(" ")
+  for number, coins in auditor.truth {
+    entry = auditor.line(number).entry
+    expect shown.contains("#{number} {entry} is {coins}!")
+    expect shown.contains(
+      "#{number} {entry} for {coins} {slip_name(entry, coins)} {gap_text(entry - coins)} "
+    )
+  }
 }

@@ -80,7 +80,7 @@ pub fn read_scene(screen: Str) -> Scene {
 }
 
 // The numbers that could have been miscopied as this one.
-fn other_readings(entry: Int) -> List<Int> {
+pub fn other_readings(entry: Int) -> List<Int> {
   var readings = Set.of([entry * 10])
   if entry % 10 == 0 { readings.add(entry / 10) }
   if entry % 2 == 0 { readings.add(entry / 2) }

@@ -35,3 +35,17 @@ test "it says so if there's no terminal" {
   Terminal.attached = false
   expect main() == 1 and Log.lines.any(line => line.contains("can't use the terminal"))
 }
+
+test "--case and --seed choose the level and its numbers" {
+  run_as_written()
+  Env.arguments = ["--case", "4", "--seed", "7"]
+  Stdin.after(2s, "qy")
+  expect main() == 0
+  ledger = App.new(7, 4).inquiry.ledger()
+  expect Stdout.out.contains("Sneeze") and Stdout.out.contains("{ledger.total},")
+}
+
+test "a case that doesn't exist is refused" {
+  Env.arguments = ["--case", each("0", "8")]
+  expect main() == 2 and Log.lines.any(line => line.contains("has to be from 1 to 7"))
+}

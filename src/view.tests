@@ -63,6 +63,17 @@ test "a correction changes the sums, and can be taken back" {
   expect player.press("{chest}=\r").contains("gap +270 (9×30)")
 }
 
+test "the prompt says what Enter will do, and to which chest" {
+  var player = Player(1)
+  expect player.press("12").contains(" > 12_   Enter recounts chest 12, or")
+  expect player.press("=").contains("Enter alone restores chest 12.")
+  expect player.press("145").contains(" > 12=145_   Enter corrects chest 12 to 145.")
+  coins = number_near(player.press("\r3\r"), "holds", 1)
+  expect player.press("3").contains("Chest 3 holds {coins}. Type =")
+  expect player.press("\x7f4\r5")
+    .contains("No recounts are left. Type = and a value to correct chest 5.")
+}
+
 test "a mistyped line costs nothing" {
   var player = Player(1)
   expect player.press("16\r").contains("numbered from 1 to 15")
@@ -142,7 +153,7 @@ test "the rules fit on one page, and the case waits behind them" {
   before = player.press("")
   screen = player.press("?1\r")
   expect screen.contains("The dragon's counts are right.") and not screen.contains("…")
-  expect player.press("\x1b") == before
+  expect player.press(each("\x1b", "?", "q")) == before
 }
 
 test "a hint marks the chests that it dismisses, and costs a star" {
