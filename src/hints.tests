@@ -1,7 +1,8 @@
 import random
 import ./deal { deal }
 import ./levels { levels }
-import ./samples { three_suspects }
+import ./mystery { Chest, Mystery, RoomPlan }
+import ./samples { cave_and_crypt, honest, three_suspects }
 
 test "hints clear the bystanders, guide the recounts and then name the mistake" {
   var inquiry = Inquiry.new(three_suspects())
@@ -19,6 +20,21 @@ test "finding the mistake clears its lookalikes" {
   var inquiry = Inquiry.new(three_suspects())
   _ = inquiry.recount(1)
   expect inquiry.take_hint() == :dismiss("Cave", [0, 2, 3])
+}
+
+test "burnt rooms are thinned out only while their shared gap is open" {
+  var inquiry = Inquiry.new(cave_and_crypt(3, is_scorched: true) else panic("three settle it"))
+  expect inquiry.take_hint() == :dismiss("Cave", [3])
+  expect inquiry.take_hint() == :dismiss("Crypt", [5])
+
+  // Here the list is off, but the Cave's tally accounts for all of that.
+  chests: List<Chest> = [honest(86), Chest { coins: 270, entry: 540, slip: :doubled }, honest(415)]
+  plans = [
+    RoomPlan { name: "Crypt", first: 0, end: 1, is_scorched: true },
+    RoomPlan { name: "Cave", first: 1, end: 3, is_scorched: false },
+  ]
+  var balanced = Inquiry.new(Mystery.new(chests, plans, 1) else panic("one settles it"))
+  expect balanced.take_hint() == :recount(1)
 }
 
 test "a wrong correction doesn't mislead the hints" {

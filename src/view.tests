@@ -1,5 +1,6 @@
 import ./app { CaseNumber }
 import ./detective { number_near, read_scene, sure_recounts }
+import ./palette
 import ./player { Player }
 
 test "the first case is 270 over in one room" {
@@ -97,7 +98,9 @@ fn Player.answer(self) -> Text {
 test "the right answers lead through all seven cases, and then a new game begins" {
   var player = Player(1)
   for number in 1..=7 {
-    expect player.press("").contains("Case {number} of 7")
+    opening = player.press("")
+    expect opening.contains("Case {number} of 7")
+    expect read_scene(opening).remark.ends_with(levels[number - 1].briefing)
     screen = player.press("{player.answer()}s")
     expect screen.contains("The list is right.") and not screen.contains("…")
     expect screen.contains("Royal Auditor") == (number == 7)
@@ -116,6 +119,7 @@ test "a wrong list that balances loses, and the level is dealt again" {
   expect player.press("s").contains("doesn't even add up")
   screen = player.press("{wrong}s")
   expect screen.contains("The dragon smolders.") and screen.contains(" for ")
+  expect read_scene(screen).remark.contains("STILL WRONG")
   expect player.press("1\rsg") == screen
   expect player.press("n").contains("Case 1 of 7")
   expect player.app.inquiry.stage is :open and player.app.inquiry.ledger().entries != before
@@ -137,7 +141,8 @@ test "giving up and quitting both ask first" {
   expect player.app.inquiry.stage is :open and player.app.inquiry.recounts_left() == 2
   expect not player.session.has_quit()
   expect player.press("gy").contains("The dragon smolders.")
-  _ = player.press("qy")
+  expect player.press("q").contains("start with --case 1.")
+  _ = player.press("y")
   expect player.session.has_quit()
 }
 
@@ -162,6 +167,15 @@ test "a hint marks the chests that it dismisses, and costs a star" {
   expect screen.contains("Forget #") and screen.count("cleared") == 2
   expect not screen.contains("540 cleared") and not screen.contains("300 cleared")
   expect player.press("{player.answer()}s").contains("★★☆") and player.app.stars == 2
+}
+
+test "only the entries that a hint has cleared are dimmed" {
+  var player = Player(5)
+  cleared = read_scene(player.press("hh")).lines.filter(line => line.is_cleared())
+  runs = player.frame().runs().flat_map(row => copy row)
+  dimmed = runs.filter(part => part.style.dim and part.style.color == palette.gold.color)
+  expect not cleared.is_empty()
+  expect dimmed.map(part => part.text.trim().to_int()) == cleared.map(line => some(line.entry))
 }
 
 type Step = key(u8) | recount(u8) | correct(u8, u16) | hint | answer
