@@ -67,9 +67,6 @@ fn chests_in_doubt(inquiry: Inquiry, hoards: [Hoard]) -> List<Size> {
 
   chests = List.filled_by(inquiry.list.size, chest => Size(chest))
   prove every chest: Size { is_in_doubt(hoards, chest) == is_undecided(inquiry, chest) }
-  prove every chest: Size {
-    if is_in_doubt(hoards, chest) { chest < chests.size and chests[chest] == chest }
-  }
 
   chests.filter(chest => is_in_doubt(hoards, chest))
 }

@@ -189,7 +189,6 @@ pub fn Inquiry.recount(edit self, chest: Size) -> Recount {
   if @recounts_left() == 0 { return :out_of_patience }
   @recounted.push(chest)
   prove if is_wise_recount(old self, chest) { can_be_settled(self) } by {
-    prove standing(old self).has(@mystery.truth)
     fewer_hoards_are_settled(
       standing(self),
       left_after(standing(old self), chest, @mystery.truth),

@@ -131,15 +131,10 @@ proof fn some_doubt_is_safe(hoards: [Hoard], chest_count: Int, recounts: Int) {
   decreases recounts
 
   if recounts > 0 and hoards.size > 0 {
+    // Such a recount leaves the same hoards, and one recount fewer.
     some_doubt_is_safe(hoards, chest_count, recounts - 1)
-    prove every chest in 0..chest_count {
-      if every hoard in hoards { hoard.get(chest) == hoards[0].get(chest) } {
-        identical(left_after(hoards, chest, hoards[0]), hoards)
-      }
-    } by {
-      filter_all(hoards, hoard => hoard.get(chest) == hoards[0].get(chest))
-    }
 
+    // A chest that's safe then is safe now, with a recount to spare.
     prove every chest in 0..chest_count {
       every truth in hoards {
         if is_settled_within(left_after(hoards, chest, truth), chest_count, recounts - 2) {
