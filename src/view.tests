@@ -169,6 +169,14 @@ test "a hint marks the chests that it dismisses, and costs a star" {
   expect player.press("{player.answer()}s").contains("★★☆") and player.app.stars == 2
 }
 
+test "a hint doesn't dismiss the chest whose correction has put its room off" {
+  var player = Player(1)
+  expect read_scene(player.press("")).gaps[0] == "0 ✓"
+  expect read_scene(player.press("1=5\r")).gaps[0] == "-34"
+  expect read_scene(player.press("h")).remark
+    == "Chest 1 was right as it was. Type 1= to restore it."
+}
+
 test "only the entries that a hint has cleared are dimmed" {
   var player = Player(5)
   cleared = read_scene(player.press("hh")).lines.filter(line => line.is_cleared())
