@@ -149,6 +149,7 @@ fn Auditor.take_hint(edit self) -> Advice {
       expect not numbers.is_empty()
       for number in numbers {
         expect not @is_suspect(number) and not @cleared.has(number)
+        expect @listed(@line(number)) == @coins(@line(number))
         expect remark.contains(" in the {@opening.room_names[@line(number).room]}. ")
         @cleared.add(number)
       }

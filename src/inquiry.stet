@@ -210,12 +210,14 @@ pub fn Inquiry.take_hint(edit self) -> Hint {
   claim identical(self, Inquiry { ..old self, dismissed: @dismissed, hints: @hints })
   claim is_warranted(old self, result)
 
-  // Whoever does as a hint says never spoils a right entry, and never shows a wrong list.
+  // Whoever does as a hint says never forgets a wrong entry, spoils a right one or shows a wrong
+  // list.
   claim match result {
+    :dismiss(_, chests) => every chest in chests { @list.get(chest) == @mystery.truth.get(chest) }
     :culprit(chest, slip) => @mystery.chests[chest].slip == slip
     :restore(chest) => @mystery.chests[chest].slip is none
     :present => @list == @mystery.truth
-    :dismiss(_, _) | :recount(_) | :gamble(_) => true
+    :recount(_) | :gamble(_) => true
   }
 
   hint = next_hint(self)
