@@ -21,7 +21,9 @@ pub type Hint =
 pub spec fn is_warranted(inquiry: Inquiry, hint: Hint) -> Bool {
   entries = inquiry.ledger().entries
   match hint {
-    :dismiss(_, chests) => every chest in chests { not could_be_wrong(inquiry, chest) }
+    :dismiss(_, chests) => every chest in chests {
+      not could_be_wrong(inquiry, chest) and inquiry.list.get(chest) == entries.get(chest)
+    }
     :recount(chest) => is_undecided(inquiry, chest) and is_wise_recount(inquiry, chest)
     :gamble(chests) => not can_be_settled(inquiry)
       and every chest: Size { chests.has(chest) == is_undecided(inquiry, chest) }
@@ -39,12 +41,19 @@ pub spec fn is_warranted(inquiry: Inquiry, hint: Hint) -> Bool {
   }
 }
 
-// Hints first thin out the rooms that don't balance, then guide the recounts, and then name the
-// mistakes.
+// Hints first undo the corrections that can't be right, then thin out the rooms that don't balance,
+// then guide the recounts, and then name the mistakes.
 pub fn next_hint(inquiry: Inquiry) -> Hint {
   claim is_warranted(inquiry, result)
 
   hoards = inquiry.explanations()
+  chest_count = inquiry.list.size
+  for chest in 0..chest_count {
+    if inquiry.is_corrected(chest) and is_innocent(inquiry, hoards, chest) {
+      return :restore(chest)
+    }
+  }
+
   for room in inquiry.ledger().rooms {
     gap = room.gap(inquiry.list) else inquiry.ledger().scorched_gap(inquiry.list)
     chests = newly_cleared(inquiry, hoards, room)
@@ -52,7 +61,6 @@ pub fn next_hint(inquiry: Inquiry) -> Hint {
   }
 
   if is_settled(hoards) { return next_correction(inquiry, hoards[0]) }
-  chest_count = inquiry.list.size
   if safe_recount(hoards, chest_count, inquiry.recounts_left()) is some(chest) {
     return :recount(chest)
   }
@@ -71,17 +79,19 @@ fn chests_in_doubt(inquiry: Inquiry, hoards: [Hoard]) -> List<Size> {
   chests.filter(chest => is_in_doubt(hoards, chest))
 }
 
-// The chests in this room that are right in every explanation, and that aren't yet marked as such.
+// The clerk's entry for this chest is right in every explanation.
+fn is_innocent(inquiry: Inquiry, hoards: [Hoard], chest: Size) -> Bool {
+  hoards.all(hoard => hoard.get(chest) == inquiry.ledger().entries.get(chest))
+}
+
+// The innocent chests in this room that aren't yet marked as such.
 fn newly_cleared(inquiry: Inquiry, hoards: [Hoard], room: Room) -> List<Size> {
-  claim every chest in result {
-    every hoard in hoards { hoard.get(chest) == inquiry.ledger().entries.get(chest) }
-  }
+  claim every chest in result { is_innocent(inquiry, hoards, chest) }
 
   var chests = List<Size>()
   for chest in room.first..room.end {
     is_marked = inquiry.dismissed.has(chest) or inquiry.recounted.has(chest)
-    entry = inquiry.ledger().entries[chest]
-    if not is_marked and hoards.all(hoard => hoard[chest] == entry) { chests.push(chest) }
+    if not is_marked and is_innocent(inquiry, hoards, chest) { chests.push(chest) }
   }
 
   chests
@@ -90,13 +100,13 @@ fn newly_cleared(inquiry: Inquiry, hoards: [Hoard], room: Room) -> List<Size> {
 // Points at the first entry that differs from the one hoard that's left.
 fn next_correction(inquiry: Inquiry, hoard: Hoard) -> Hint {
   proved require still_explains(inquiry, hoard) and has_one_explanation(inquiry)
-  claim result is :culprit(_, _) | :restore(_) | :present
+  claim result is :culprit(_, _) | :present
   claim is_warranted(inquiry, result)
 
   for chest, entry in inquiry.ledger().entries {
     if inquiry.list[chest] == hoard[chest] { continue }
-    slip =
-      Slip.all.first_where(slip => slip.miscopy(hoard[chest]) == entry) else return :restore(chest)
+    slip = Slip.all.first_where(slip => slip.miscopy(hoard[chest]) == entry)
+      else panic("innocent chests have been restored already")
     return :culprit(chest, slip)
   }
 
