@@ -177,6 +177,13 @@ test "a hint doesn't dismiss the chest whose correction has put its room off" {
     == "Chest 1 was right as it was. Type 1= to restore it."
 }
 
+test "a hint that lists the suspects doesn't leave out one that has to be wrong" {
+  var player = Player(3)
+  expect player.answer().contains("14=466")
+  remark = read_scene(player.press("6\rhhh")).remark
+  expect remark.starts_with("You've squandered") and remark.contains("#14")
+}
+
 test "only the entries that a hint has cleared are dimmed" {
   var player = Player(5)
   cleared = read_scene(player.press("hh")).lines.filter(line => line.is_cleared())
