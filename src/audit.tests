@@ -157,6 +157,7 @@ fn Auditor.take_hint(edit self) -> Advice {
     :ask(number) => expect sure_recounts(@theories, @recounts_left()).has(number)
     :gamble(numbers) => {
       expect @theories.size > 1 and sure_recounts(@theories, @recounts_left()).is_empty()
+      expect @theories.all(theory => theory.keys().all(number => numbers.has(number)))
       expect numbers == chests_in_doubt(@theories)
     }
     :mend(number) => {

@@ -217,7 +217,10 @@ pub fn Inquiry.take_hint(edit self) -> Hint {
     :culprit(chest, slip) => @mystery.chests[chest].slip == slip
     :restore(chest) => @mystery.chests[chest].slip is none
     :present => @list == @mystery.truth
-    :recount(_) | :gamble(_) => true
+    :gamble(chests) => every chest: Size {
+      if could_be_wrong(self, chest) { chests.has(chest) }
+    }
+    :recount(_) => true
   }
 
   hint = next_hint(self)
