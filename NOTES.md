@@ -22,6 +22,6 @@
 - A correction can be any amount from 1 to 9990, which is the most that an entry could stand for. The sums and gaps on the screen follow the corrections.
 - The dragon won't look at a list that doesn't balance, and that costs nothing. One that balances but is wrong loses the case.
 - A case that's lost or given up shows its answer, and its level is dealt again with new numbers. After the seventh is won, a new game begins with no stars.
-- Hints first ask for a corrected chest back, if the clerk must have had it right. Then they clear the innocent chests of one room that's off, then name a safe recount, and then a mistake. If no recount is sure to be enough, a hint says so, and lists the chests that the explanations disagree about. That leaves out a chest that's wrong in the same way in all of them, which isn't marked as cleared. Hearing a hint again is free.
+- Hints first ask for a corrected chest back, if the clerk must have had it right. Then they clear the innocent chests of one room that's off, then name a safe recount, and then a mistake. If no recount is sure to be enough, a hint says so, and lists every chest that could be wrong. Hearing a hint again is free.
 - In cases 6 and 7, typing a chest's number shows, for free, what its entry could stand for.
 - Giving up and quitting ask first, but Ctrl-C doesn't, and nor does q in a window that's too small. Nothing is saved.

@@ -114,14 +114,26 @@ fn Auditor.restore(edit self, number: Int) {
 }
 
 // What the player would take a hint's words to mean.
-type Advice = forget(List<Int>) | ask(Int) | gamble(List<Int>) | mend(Int) | restore(Int) | show
+type Advice =
+  | forget(List<Int>)
+  | ask(Int)
+  | gamble(in_doubt: List<Int>, wrong: List<Int>)
+  | mend(Int)
+  | restore(Int)
+  | show
+
+fn chests_named(text: Str) -> List<Int> {
+  text.words().filter(word => word.starts_with("#")).map(word => number_near(word, "#", 0))
+}
 
 fn understand(remark: Str) -> Advice {
-  marked = remark.words().filter(word => word.starts_with("#"))
-  named = marked.map(word => number_near(word, "#", 0))
-  if remark.starts_with("Forget") { return :forget(named) }
+  if remark.starts_with("Forget") { return :forget(chests_named(remark)) }
   if remark.contains("I'd ask about") { return :ask(number_near(remark, "chest", 1)) }
-  if remark.starts_with("You've squandered") { return :gamble(named) }
+  if remark.starts_with("You've squandered") {
+    (in_doubt, wrong) = remark.cut_text("Wrong for sure:")
+    return :gamble(chests_named(in_doubt), chests_named(wrong else ""))
+  }
+
   if remark.starts_with("Only one explanation") { return :mend(number_near(remark, "chest", 1)) }
   if remark.contains("was right as it was") { return :restore(number_near(remark, "Chest", 1)) }
   if remark.starts_with("Nothing else would fit") { return :show }
@@ -155,10 +167,11 @@ fn Auditor.take_hint(edit self) -> Advice {
       }
     }
     :ask(number) => expect sure_recounts(@theories, @recounts_left()).has(number)
-    :gamble(numbers) => {
+    :gamble(in_doubt, wrong) => {
       expect @theories.size > 1 and sure_recounts(@theories, @recounts_left()).is_empty()
-      expect @theories.all(theory => theory.keys().all(number => numbers.has(number)))
-      expect numbers == chests_in_doubt(@theories)
+      expect @theories.all(theory => theory.keys().all(number => (in_doubt + wrong).has(number)))
+      expect in_doubt == chests_in_doubt(@theories)
+      expect wrong.all(number => @truth.has(number) and not in_doubt.has(number))
     }
     :mend(number) => {
       line = @line(number)
@@ -183,7 +196,7 @@ fn Auditor.follow_hint(edit self) -> Advice {
     :ask(number) => @recount(number)
     :mend(number) => @correct(number, @coins(@line(number)))
     :restore(number) => @restore(number)
-    :forget(_) | :gamble(_) | :show => {}
+    :forget(_) | :gamble(_, _) | :show => {}
   }
 
   advice
@@ -192,7 +205,7 @@ fn Auditor.follow_hint(edit self) -> Advice {
 // Follows the hints until they have nothing to add, and returns them all.
 fn Auditor.follow_hints(edit self) -> List<Advice> {
   var heard = List<Advice>()
-  while heard.last() is not some(:show | :gamble(_)) {
+  while heard.last() is not some(:show | :gamble(_, _)) {
     expect heard.size < 40
     heard.push(@follow_hint())
   }
@@ -277,7 +290,7 @@ test "once every recount is wasted, the hints own up to it and keep each suspect
     if not auditor.is_suspect(line.number) { auditor.recount(line.number) }
   }
 
-  expect auditor.follow_hints().last() is some(:gamble(_))
+  expect auditor.follow_hints().last() is some(:gamble(_, _))
 }
 
 test "the hints stay true to the end, whatever was played before them" (

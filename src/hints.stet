@@ -1,8 +1,8 @@
 // Chooses a hint. This module can't see the truth, so a hint is only what the player could have
 // worked out.
 import ./inquiry {
-  Inquiry, can_be_settled, could_be_wrong, has_one_explanation, is_undecided, is_wise_recount,
-  still_explains,
+  Inquiry, can_be_settled, could_be_wrong, has_one_explanation, is_surely_wrong, is_undecided,
+  is_wise_recount, still_explains,
 }
 import ./ledger { Hoard, Room }
 import ./slips { Slip }
@@ -11,8 +11,9 @@ import ./strategy { is_in_doubt, is_settled, safe_recount }
 pub type Hint =
   | dismiss(room: Text, chests: List<Size>)
   | recount(Size)
-  // Too many recounts were wasted to be sure of telling these chests apart.
-  | gamble(List<Size>)
+  // Too many recounts were wasted to be sure of the chests in doubt. The `wrong` ones are wrong in
+  // the same way in every explanation.
+  | gamble(in_doubt: List<Size>, wrong: List<Size>)
   | culprit(Size, Slip)
   | restore(Size)
   | present
@@ -25,8 +26,9 @@ pub spec fn is_warranted(inquiry: Inquiry, hint: Hint) -> Bool {
       not could_be_wrong(inquiry, chest) and inquiry.list.get(chest) == entries.get(chest)
     }
     :recount(chest) => is_undecided(inquiry, chest) and is_wise_recount(inquiry, chest)
-    :gamble(chests) => not can_be_settled(inquiry)
-      and every chest: Size { chests.has(chest) == is_undecided(inquiry, chest) }
+    :gamble(in_doubt, wrong) => not can_be_settled(inquiry)
+      and (every chest: Size { in_doubt.has(chest) == is_undecided(inquiry, chest) })
+      and every chest: Size { wrong.has(chest) == is_surely_wrong(inquiry, chest) }
     :culprit(chest, slip) => has_one_explanation(inquiry)
       and chest < entries.size
       and every hoard: Hoard {
@@ -65,7 +67,7 @@ pub fn next_hint(inquiry: Inquiry) -> Hint {
     return :recount(chest)
   }
 
-  :gamble(chests_in_doubt(inquiry, hoards))
+  :gamble(chests_in_doubt(inquiry, hoards), chests_surely_wrong(inquiry, hoards))
 }
 
 // The chests that the explanations disagree about.
@@ -77,6 +79,20 @@ fn chests_in_doubt(inquiry: Inquiry, hoards: [Hoard]) -> List<Size> {
   prove every chest: Size { is_in_doubt(hoards, chest) == is_undecided(inquiry, chest) }
 
   chests.filter(chest => is_in_doubt(hoards, chest))
+}
+
+// The chests that the explanations all agree are wrong.
+fn chests_surely_wrong(inquiry: Inquiry, hoards: [Hoard]) -> List<Size> {
+  proved require every hoard: Hoard { hoards.has(hoard) == still_explains(inquiry, hoard) }
+  claim every chest: Size { result.has(chest) == is_surely_wrong(inquiry, chest) }
+
+  chests = List.filled_by(inquiry.list.size, chest => Size(chest))
+  prove every chest: Size { is_in_doubt(hoards, chest) == is_undecided(inquiry, chest) }
+  prove every chest: Size {
+    is_innocent(inquiry, hoards, chest) != could_be_wrong(inquiry, chest)
+  }
+
+  chests.filter(chest => not is_innocent(inquiry, hoards, chest) and not is_in_doubt(hoards, chest))
 }
 
 // The clerk's entry for this chest is right in every explanation.

@@ -48,8 +48,8 @@ test "a wrong correction doesn't mislead the hints" {
 test "after a wasted recount, a hint admits that it's a gamble, and repeating it is free" {
   var inquiry = Inquiry.new(three_suspects())
   _ = inquiry.recount(3)
-  expect inquiry.take_hint() == :gamble([0, 1, 2])
-  expect inquiry.take_hint() == :gamble([0, 1, 2]) and inquiry.hints.size == 1
+  expect inquiry.take_hint() == :gamble([0, 1, 2], [])
+  expect inquiry.take_hint() == :gamble([0, 1, 2], []) and inquiry.hints.size == 1
 }
 
 fn obey_hints(edit inquiry: Inquiry) {
@@ -61,7 +61,7 @@ fn obey_hints(edit inquiry: Inquiry) {
         coins = slip.original(inquiry.ledger().entries[chest]) else panic("that slip doesn't fit")
         inquiry.correct(chest, coins)
       }
-      :gamble(_) | :restore(_) => panic("the hints led astray")
+      :gamble(_, _) | :restore(_) => panic("the hints led astray")
       :present => return inquiry.present()
     }
   }

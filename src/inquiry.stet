@@ -68,6 +68,11 @@ pub spec fn is_undecided(inquiry: Inquiry, chest: Int) -> Bool {
   }
 }
 
+// Every explanation that's still standing has the same mistake in this chest.
+pub spec fn is_surely_wrong(inquiry: Inquiry, chest: Int) -> Bool {
+  could_be_wrong(inquiry, chest) and not is_undecided(inquiry, chest)
+}
+
 pub spec fn has_one_explanation(inquiry: Inquiry) -> Bool {
   every hoard: Hoard {
     still_explains(inquiry, hoard) == (hoard == inquiry.mystery.truth)
@@ -217,8 +222,8 @@ pub fn Inquiry.take_hint(edit self) -> Hint {
     :culprit(chest, slip) => @mystery.chests[chest].slip == slip
     :restore(chest) => @mystery.chests[chest].slip is none
     :present => @list == @mystery.truth
-    :gamble(chests) => every chest: Size {
-      if could_be_wrong(self, chest) { chests.has(chest) }
+    :gamble(in_doubt, wrong) => every chest: Size {
+      if could_be_wrong(self, chest) { in_doubt.has(chest) or wrong.has(chest) }
     }
     :recount(_) => true
   }

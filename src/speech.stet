@@ -58,8 +58,10 @@ pub fn hint(given: Hint) -> Text {
   match given {
     :dismiss(room, chests) => "Forget {listed(chests)} in the {room}. However you explain my counts, the clerk got that much right."
     :recount(chest) => "If I were you, and smaller, I'd ask about chest {chest + 1}. Whatever it holds, you'll have recounts enough."
-    :gamble(chests) =>
-      "You've squandered my recounts, so now you need luck. Still in doubt: {listed(chests)}."
+    :gamble(in_doubt, wrong) => {
+      certain = if wrong.is_empty() { "" } else { " Wrong for sure: {listed(wrong)}." }
+      "You've squandered my recounts, so now you need luck. Still in doubt: {listed(in_doubt)}.{certain}"
+    }
     :culprit(chest, slip) =>
       "Only one explanation is left. Look hard at chest {chest + 1}, and think: {slip.description}."
     :restore(chest) => "Chest {chest + 1} was right as it was. Type {chest + 1}= to restore it."

@@ -13,7 +13,8 @@ test listed {
 test "each hint names just its own chests" {
   expect hint(:dismiss("Cave", [0, 3])).starts_with("Forget #1 and #4 in the Cave. ")
   expect hint(:recount(6)).contains("I'd ask about chest 7. ")
-  expect hint(:gamble([1, 2, 4])).ends_with("Still in doubt: #2, #3 and #5.")
+  expect hint(:gamble([1, 2, 4], [])).ends_with("Still in doubt: #2, #3 and #5.")
+  expect hint(:gamble([1, 2], [0, 8])).ends_with("doubt: #2 and #3. Wrong for sure: #1 and #9.")
   expect hint(:restore(6)) == "Chest 7 was right as it was. Type 7= to restore it."
   expect hint(:present) == "Nothing else would fit. Press s and show me."
 }
