@@ -184,6 +184,16 @@ test "a hint that lists the suspects doesn't leave out one that has to be wrong"
   expect remark.starts_with("You've squandered") and remark.contains("#14")
 }
 
+test "a recount that's safe by the last case's briefing isn't called squandered" {
+  var player = Player(7, seed: 1951)
+  scene = read_scene(player.press(""))
+  expect scene.remark.contains("Two of them are hiding under my burnt tallies.")
+  burnt = scene.lines.filter(line => not scene.tallies.has(line.room))
+  theories = scene.theories().filter(theory => burnt.count(line => theory.has(line.number)) == 2)
+  number = each(sure_recounts(theories, scene.recounts))
+  expect not player.press("{number}\rhhhhh").contains("squandered")
+}
+
 test "only the entries that a hint has cleared are dimmed" {
   var player = Player(5)
   cleared = read_scene(player.press("hh")).lines.filter(line => line.is_cleared())
