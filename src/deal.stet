@@ -135,6 +135,15 @@ pub fn deal(level: Level, edit rng: Rng) -> Mystery {
   // The evidence alone never gives the answer away.
   claim any hoard in result.explanations { hoard != result.truth }
 
+  // A briefing may say how many mistakes are behind a gap, and the hints don't read briefings. So
+  // the evidence has to settle that for each tally, which leaves the rest to the burnt rooms.
+  claim every hoard in result.explanations {
+    every room in result.ledger.rooms {
+      room.tally is none
+        or result.ledger.mistakes_in(room, hoard) == result.ledger.mistakes_in(room, result.truth)
+    }
+  }
+
   loop {
     if propose(level, edit rng) is some(mystery) and is_worth_playing(mystery) { return mystery }
   }

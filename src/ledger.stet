@@ -86,6 +86,11 @@ fn count_wrong(entries: [Entry], start: [Coins]) -> Size {
   count
 }
 
+// How many of this room's entries are wrong, if this hoard is the true one.
+pub fn Ledger.mistakes_in(self, room: Room, hoard: [Coins]) -> Size {
+  count_wrong(@entries[room.first..room.end], hoard[room.first..room.end])
+}
+
 // Tests the tallies of the rooms that end at the last of these chests.
 fn Ledger.fits_finished_rooms(self, start: [Coins]) -> Bool {
   @rooms.all(room => {
