@@ -17,7 +17,7 @@
 - The player is told how many mistakes there are, and no entry has more than one.
 - Entries have two or three digits, and no two in a case are equal. A swap is of neighboring digits, and never puts a zero in front.
 - No planted mistake cancels another, and a list is never off by 0. Hints don't rely on this or on the entries' sizes, since the player isn't told.
-- Every case opens with at least two explanations.
+- Every case opens with at least two explanations. They all agree on how many mistakes are behind each gap, since a briefing may tell the player that.
 - Recounting a chest again is free. A recount doesn't correct the list: the player still types the value.
 - A correction can be any amount from 1 to 9990, which is the most that an entry could stand for. The sums and gaps on the screen follow the corrections.
 - The dragon won't look at a list that doesn't balance, and that costs nothing. One that balances but is wrong loses the case.

@@ -115,12 +115,23 @@ fn propose(level: Level, edit rng: Rng) -> Mystery? {
   Mystery.new(chests, plans, level.recounts)
 }
 
+// The explanations agree on the number of mistakes in each room that has a tally.
+fn has_certain_counts(mystery: Mystery) -> Bool {
+  ledger = mystery.ledger
+  ledger.rooms.all(room => {
+    planted = ledger.mistakes_in(room, mystery.truth)
+    room.tally is none
+      or mystery.explanations.all(hoard => ledger.mistakes_in(room, hoard) == planted)
+  })
+}
+
 // No mistake may hide behind another that cancels it, and there has to be something to recount.
 fn is_worth_playing(mystery: Mystery) -> Bool {
   gaps = mystery.chests.map(chest => chest.gap()).filter(gap => gap != 0)
   mystery.ledger.gap(mystery.ledger.as_listed()) != 0
     and not gaps.any(gap => gaps.has(-gap))
     and not is_settled(mystery.explanations)
+    and has_certain_counts(mystery)
 }
 
 pub fn deal(level: Level, edit rng: Rng) -> Mystery {
