@@ -161,6 +161,13 @@ test "the rules fit on one page, and the case waits behind them" {
   expect player.press(each("\x1b", "?", "q")) == before
 }
 
+test "the rules say why 712 is dismissed, although 712 for 217 would leave just that gap" {
+  var player = Player(2, seed: 5)
+  screen = player.press("h")
+  expect read_scene(screen).gap() == 712 - 217 and screen.contains("712 cleared")
+  expect player.press("?").contains("neighboring")
+}
+
 test "a hint marks the chests that it dismisses, and costs a star" {
   var player = Player(1)
   screen = player.press("h")
