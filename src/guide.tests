@@ -1,3 +1,5 @@
+import ./slips { possible_contents }
+
 // Works out a gap's possible values as a player would, from the words of a trace's rule.
 fn gaps_by_rule(rule: Str, entry: Int) -> List<Int> {
   match rule {
@@ -28,5 +30,45 @@ test "the table of traces gives the gap of every mistake that the clerk can make
   for coins in 1..=9990 {
     entry = slip.miscopy(coins) else continue
     expect gaps_by_rule(taught.rule, entry).has(entry - coins)
+  }
+}
+
+// What an entry could stand for, to a player who takes "swapped digits" and "a zero too many or too
+// few" as widely as can be. Each reading comes with the words that would rule it out, if any would.
+fn widest_readings(entry: Entry) -> List<(Text, Text?)> {
+  digits = "{entry}"
+  var readings = List<(Text, Text?)>()
+  for at in 1..=digits.size {
+    limit: Text? = if at < digits.size { "a zero only at the end" } else { none }
+    readings.push(("{digits[..at]}0{digits[at..]}", limit))
+    if digits[at - 1] == '0' { readings.push((digits[..at - 1] + digits[at..], limit)) }
+  }
+
+  for right in 1..digits.size {
+    for left in 0..right {
+      var swapped = copy digits.bytes
+      swapped.swap(left, right)
+      limit: Text? = if right - left > 1 {
+        "only neighboring digits"
+      } else if swapped[0] == '0' {
+        "no number begins with 0"
+      } else {
+        none
+      }
+
+      readings.push((swapped.utf8_lossy(), limit))
+    }
+  }
+
+  readings
+}
+
+test "the page of rules excludes each reading of an entry that the hints don't consider" {
+  page = rules.join(" ")
+  for entry in 10..=999 {
+    for (reading, limit) in widest_readings(entry) {
+      if possible_contents(entry).any(coins => "{coins}" == reading) { continue }
+      expect page.contains(limit else panic("no rule is against {entry} for {reading}"))
+    }
   }
 }
