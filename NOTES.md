@@ -2,6 +2,7 @@
 
 ## Open questions
 - **What can "still explain the difference"?** Here a chest can if it's wrong in some hoard that fits all that the player has been told: the total, the room tallies, the number of mistakes and the recounts. So a hint may dismiss an entry that fits the overall gap alone, if a tally rules it out.
+- **Which digits can be swapped?** Here only neighbors, as the page of rules says. So 712 can't stand for 217, and a hint may dismiss it.
 - **What is a doubled entry?** Here it's a line that shows twice what its chest holds, and not a line that appears twice, so that every line has a true value to type.
 - **What is a misplaced zero?** Here it's one zero too many or too few at the end of an entry. A zero that trades places with its neighbor counts as swapped digits.
 - **Is the list always off by 270?** Here only in the first case.
@@ -15,7 +16,7 @@
 
 ## Other rules
 - The player is told how many mistakes there are, and no entry has more than one.
-- Entries have two or three digits, and no two in a case are equal. A swap is of neighboring digits, and never puts a zero in front.
+- Entries have two or three digits, and no two in a case are equal. A swap never puts a zero in front.
 - No planted mistake cancels another, and a list is never off by 0. Hints don't rely on this or on the entries' sizes, since the player isn't told.
 - Every case opens with at least two explanations. They all agree on how many mistakes are behind each gap, since a briefing may tell the player that.
 - Recounting a chest again is free. A recount doesn't correct the list: the player still types the value.

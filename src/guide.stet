@@ -56,7 +56,7 @@ pub fn show_lens(chest: Size, entry: Entry) {
 }
 
 const rules: List<Text> = [
-  "The dragon's counts are right. His clerk miscopied a few entries, each in one of the ways below, and the dragon can smell how many.",
+  "The dragon's counts are right. His clerk miscopied a few entries, each in one of the ways below, and the dragon can smell how many. The clerk swaps only neighboring digits, and no number begins with 0. He adds or loses a zero only at the end.",
   "A gap is the list's sum less the dragon's. It tells you what to hunt for: a gap that isn't a multiple of 9 takes a doubled entry, and a list that's short takes a swap or a lost zero. Mistakes in one room add up.",
   "Several entries may fit a gap, so save your recounts for those. There are always enough, and the last suspect standing needs none.",
 ]
