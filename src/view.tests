@@ -240,6 +240,11 @@ test "the largest corrections still fit their rooms" {
   for coins in 9982..=9990 { expect not player.press("1={coins}\r").contains("…") }
 }
 
+test "a long number doesn't run into its label" {
+  var player = Player(6, seed: 8)
+  expect player.press("").contains("│ gap +1242 (9×138)")
+}
+
 test "the lens is lent only in the last two cases, and looking is free" {
   case_number = each(1..=7)
   var player = Player(case_number)
