@@ -264,6 +264,13 @@ test "every gap is the effect of the mistakes that remain, as each is put right"
   expect auditor.show_list()
 }
 
+test "sums and gaps of every length can be read" {
+  var auditor = Auditor(each(1, 4, 5), 1)
+  for coins in [1, 9990] {
+    for number in 1..=auditor.opening.lines.size { auditor.correct(number, coins) }
+  }
+}
+
 test "the screen agrees with the auditor's books, and only a right list wins" (
   case_number: CaseNumber,
   seed: u16,

@@ -52,10 +52,8 @@ pub fn read_scene(screen: Str) -> Scene {
       text = cell.replace("│", "")
       words = text.words().list()
       if words[0] == "tally" and words[1].to_int() is some(tally) { tallies[room] = tally }
-
-      // A number of five characters, such as -6984, leaves no space after its label.
-      if text.trim().strip_prefix("list") is some(sum) { sums.push(sum.trim()) }
-      if text.trim().strip_prefix("gap") is some(gap) { gaps.push(gap.trim()) }
+      if text.trim().strip_prefix("list ") is some(sum) { sums.push(sum.trim()) }
+      if text.trim().strip_prefix("gap ") is some(gap) { gaps.push(gap.trim()) }
       if words[0].strip_prefix("#")?.to_int() is some(number) {
         entry = words[1].to_int() else panic("no entry in {text}")
         lines.push(Line { number, room, entry, mark: words[2..].join(" ") })
