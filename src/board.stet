@@ -17,10 +17,10 @@ pub fn signed(gap: Int) -> Text {
 
 // A gap, with the division by 9 done for the player, since most traces begin with it. Only a wild
 // correction makes a quotient too long to fit, and no slip could explain that gap.
-fn gap_runs(gap: Int, width: Size = 0) -> List<Run> {
-  if gap == 0 { return [run("0".pad_start(width) + " ✓", good)] }
+fn gap_runs(gap: Int) -> List<Run> {
+  if gap == 0 { return [run("0", good), run(" ✓", good)] }
   ninths = if gap % 9 == 0 and gap.abs() / 9 < 1000 { " (9×{gap.abs() / 9})" } else { "" }
-  [run(signed(gap).pad_start(width), bad), run(ninths)]
+  [run(signed(gap), bad), run(ninths)]
 }
 
 // What goes beside an entry: the player's correction, or what a recount or a hint found.
@@ -59,8 +59,12 @@ fn chest_line(inquiry: Inquiry, room: Room, chest: Size) {
   ui.styled_text([number, run(entry, style), annotation(inquiry, chest)], wraps: false)
 }
 
+// The first run is the number, which lines up with the entries. A long one pushes its label left.
 fn sum_line(label: Str, runs: [Run]) {
-  ui.styled_text([run(cell(label), faint)] + runs, wraps: false)
+  number_width = runs[0].text.char_count()
+  spaces = " ".repeat(max(column_width - number_width, 1))
+  lead = "{label}{spaces}".pad_start(2 * column_width - number_width)
+  ui.styled_text([run(lead, faint)] + runs, wraps: false)
 }
 
 fn room_panel(inquiry: Inquiry, room: Room) {
@@ -73,14 +77,10 @@ fn room_panel(inquiry: Inquiry, room: Room) {
 
   ui.panel(room.name, width: :fill, border_style: border, () => {
     for chest in room.first..room.end { chest_line(inquiry, room, chest) }
-    sum_line("list", [run(cell("{inquiry.list[room.first..room.end].sum()}"))])
-    sum_line("tally", [
-      if room.tally is some(tally) { run(cell("{tally}")) } else { run(" ▒▒▒▒ burnt", border) },
-    ])
-    sum_line(
-      "gap",
-      if gap is some(known) { gap_runs(known, column_width) } else { [run(cell("?"), border)] },
-    )
+    sum_line("list", [run("{inquiry.list[room.first..room.end].sum()}")])
+    burnt: List<Run> = [run("▒▒▒▒", border), run(" burnt", border)]
+    sum_line("tally", if room.tally is some(tally) { [run("{tally}")] } else { burnt })
+    sum_line("gap", if gap is some(known) { gap_runs(known) } else { [run("?", border)] })
   })
 }
 
