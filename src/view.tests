@@ -84,6 +84,12 @@ test "a mistyped line costs nothing" {
   expect player.app.inquiry.recounts_left() == 2 and not player.app.inquiry.is_corrected(0)
 }
 
+test "a Backspace that sends Ctrl-H works, and so does an Enter that sends a line feed" {
+  var player = Player(1)
+  _ = player.press(each("1\x082\r", "2\n"))
+  expect player.app.inquiry.recounted == [1]
+}
+
 // Gives up in a copy of the game, and returns the keys that type the answer that it shows.
 fn Player.answer(self) -> Text {
   var inquiry = copy @app.inquiry, keys = ""
