@@ -90,6 +90,13 @@ test "a Backspace that sends Ctrl-H works, and so does an Enter that sends a lin
   expect player.app.inquiry.recounted == [1]
 }
 
+test "each key that has two codes does the same by either, whatever is on the screen" {
+  (usual, other) = each(("\x7f", "\x08"), ("\r", "\n"))
+  typed = each("", "12", "99", "12=", "12=34", "12=34\r12=", "12?", "12g", "12q", "gy")
+  var one = Player(6), two = Player(6)
+  expect one.press("{typed}{usual}") == two.press("{typed}{other}")
+}
+
 // Gives up in a copy of the game, and returns the keys that type the answer that it shows.
 fn Player.answer(self) -> Text {
   var inquiry = copy @app.inquiry, keys = ""
