@@ -145,9 +145,11 @@ fn prompt(edit app: App) {
   }
 
   if ui.is_pressed(:char('=')) or ui.is_pressed(:char(' ')) { app.draft.type_equals() }
-  if ui.is_pressed(:backspace) { app.draft.backspace() }
   if ui.is_pressed(:escape) { app.draft = Draft.new() }
-  if ui.is_pressed(:enter) { app.enter() }
+
+  // Some terminals send Ctrl-H for Backspace, or Ctrl-J for the keypad's Enter.
+  if ui.is_pressed(:backspace) or ui.is_pressed(:char('h'), mods: :ctrl) { app.draft.backspace() }
+  if ui.is_pressed(:enter) or ui.is_pressed(:char('j'), mods: :ctrl) { app.enter() }
 }
 
 fn preview(app: App) -> Text {
