@@ -2,7 +2,7 @@
 import random { Rng }
 import ./deal { deal }
 import ./draft { Command, Draft }
-import ./inquiry { Inquiry }
+import ./inquiry { Inquiry, can_be_settled, is_list_right }
 import ./levels { Level, levels }
 import ./slips { Coins }
 import ./speech
@@ -25,7 +25,18 @@ pub type App {
   pub shows_rules: Bool = false,
 }
 
+// The case is untouched, has all of its level's recounts, and can be settled with them.
+pub spec fn has_fresh_case(app: App) -> Bool {
+  app.inquiry.stage is :open
+    and app.inquiry.list == app.inquiry.ledger().as_listed()
+    and app.inquiry.hints.is_empty()
+    and app.inquiry.recounts_left() == levels[app.case_number - 1].recounts
+    and can_be_settled(app.inquiry)
+}
+
 pub fn App.new(seed: Int, case_number: CaseNumber) -> App {
+  claim result.case_number == case_number and result.stars == 0 and has_fresh_case(result)
+
   var rng = random.new(seed)
   level = levels[case_number - 1]
   inquiry = Inquiry.new(deal(level, edit rng))
@@ -47,10 +58,13 @@ pub fn App.enter(edit self) {
     else => old @inquiry.list
   }
 
-  // Only asking for a recount uses one up, and it's of the chest that was typed.
-  claim @inquiry.recounted == old @inquiry.recounted
-    or ((old self).command() is some(:recount(chest))
-      and @inquiry.recounted == old @inquiry.recounted + [chest])
+  // The chest that was typed is recounted if any recounts are left, and nothing else uses one up.
+  claim @inquiry.recounted == match (old self).command() {
+    some(:recount(chest))
+      if (old @inquiry).recounts_left() > 0 and not (old @inquiry.recounted).has(chest) =>
+        old @inquiry.recounted + [chest]
+    else => old @inquiry.recounted
+  }
 
   command = @command() else return
   @draft = Draft.new()
@@ -71,7 +85,11 @@ fn App.correct(edit self, chest: Size, coins: Coins) {
   @remark = speech.after_correction(@inquiry, chest, coins)
 }
 
-pub fn App.take_hint(edit self) { @remark = speech.hint(@inquiry.take_hint()) }
+pub fn App.take_hint(edit self) {
+  claim @inquiry.list == old @inquiry.list and @inquiry.recounted == old @inquiry.recounted
+
+  @remark = speech.hint(@inquiry.take_hint())
+}
 
 pub const max_stars = 3
 
@@ -90,6 +108,10 @@ pub fn App.case_stars(self) -> Size {
 }
 
 pub fn App.present(edit self) {
+  claim (@inquiry.stage is :won) == is_list_right(old @inquiry)
+  claim @inquiry.list == old @inquiry.list and @inquiry.recounted == old @inquiry.recounted
+  claim @stars == old @stars + if @inquiry.stage is :won { (old self).case_stars() } else { 0 }
+
   @draft = Draft.new()
   @inquiry.present()
   if @inquiry.stage is :won { @stars += @case_stars() }
@@ -112,6 +134,7 @@ pub fn App.is_finished(self) -> Bool { @inquiry.stage is :won and @case_number =
 // A case that was lost is dealt again, with new numbers. After the last, the game begins again.
 pub fn App.next_case(edit self) {
   require @inquiry.stage is not :open
+  claim has_fresh_case(self)
 
   if @is_finished() { @stars = 0 }
   if @inquiry.stage is :won { @case_number = @case_number % levels.size + 1 }

@@ -98,8 +98,11 @@ pub spec fn is_wise_recount(inquiry: Inquiry, chest: Int) -> Bool {
   is_worth_recounting(standing(inquiry), chest, inquiry.list.size, inquiry.recounts_left())
 }
 
+pub spec fn is_list_right(inquiry: Inquiry) -> Bool { inquiry.list == inquiry.mystery.truth }
+
 pub fn Inquiry.new(take mystery: Mystery) -> Inquiry {
   claim identical(result.mystery, old mystery) and result.stage is :open
+  claim result.list == result.ledger().as_listed() and result.hints.is_empty()
   claim result.recounts_left() == (old mystery).recounts and can_be_settled(result)
 
   // The gaps that the screen works out for a new case are those that were planted.
@@ -174,6 +177,7 @@ pub fn Inquiry.explanations(self) -> List<Hoard> {
 // Every chest and its slip, once the case is over.
 pub fn Inquiry.solution(self) -> [Chest]? {
   claim (result is none) == (@stage is :open)
+  claim if result is some(chests) { chests == @mystery.chests }
 
   if @stage is :open { none } else { @mystery.chests[..] }
 }
