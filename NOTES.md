@@ -6,6 +6,9 @@
 - **What is a doubled entry?** Here it's a line that shows twice what its chest holds, and not a line that appears twice, so that every line has a true value to type.
 - **What is a misplaced zero?** Here it's one zero too many or too few at the end of an entry. A zero that trades places with its neighbor counts as swapped digits.
 - **Is the list always off by 270?** Here only in the first case.
+- **Should a hint name a mistake that a recount has already found?** Here it may, until that entry is corrected, and it counts as a hint. It could skip to a mistake that the player hasn't seen.
+- **What should a recounted chest show if its correction is wrong?** Here it shows what the chest holds, as in "is 415!", and there's no room for the correction, which still counts in the sums. A recount could undo the correction instead.
+- **Should pasting work?** Here a paste is ignored, since the spec asks for single keys.
 
 ## Rules that must always hold
 1. The gap I'm shown, overall, in each room and in the burnt rooms together, is exactly the combined effect of the planted mistakes.
