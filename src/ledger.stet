@@ -88,6 +88,9 @@ fn count_wrong(entries: [Entry], start: [Coins]) -> Size {
 
 // How many of this room's entries are wrong, if this hoard is the true one.
 pub fn Ledger.mistakes_in(self, room: Room, hoard: [Coins]) -> Size {
+  claim result
+    == wrong_count(@entries, hoard[..room.end]) - wrong_count(@entries, hoard[..room.first])
+
   count_wrong(@entries[room.first..room.end], hoard[room.first..room.end])
 }
 
