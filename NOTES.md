@@ -1,14 +1,7 @@
 # Notes
 
 ## Open questions
-- **What can "still explain the difference"?** Here a chest can if it's wrong in some hoard that fits all that the player has been told: the total, the room tallies, the number of mistakes and the recounts. So a hint may dismiss an entry that fits the overall gap alone, if a tally rules it out.
-- **Which digits can be swapped?** Here only neighbors, as the page of rules says. So 712 can't stand for 217, and a hint may dismiss it.
-- **What is a doubled entry?** Here it's a line that shows twice what its chest holds, and not a line that appears twice, so that every line has a true value to type.
-- **What is a misplaced zero?** Here it's one zero too many or too few at the end of an entry. A zero that trades places with its neighbor counts as swapped digits.
-- **Is the list always off by 270?** Here only in the first case.
-- **Should a hint name a mistake that a recount has already found?** Here it may, until that entry is corrected, and it counts as a hint. It could skip to a mistake that the player hasn't seen.
-- **What should a recounted chest show if its correction is wrong?** Here it shows what the chest holds, as in "is 415!", and there's no room for the correction, which still counts in the sums. A recount could undo the correction instead.
-- **Should pasting work?** Here a paste is ignored, since the spec asks for single keys.
+None.
 
 ## Rules that must always hold
 1. The gap I'm shown, overall, in each room and in the burnt rooms together, is exactly the combined effect of the planted mistakes.
@@ -16,8 +9,16 @@
 3. A hint never dismisses a chest that could still explain the difference, whether by the clerk's mistake or by my own correction.
 4. A recount tells me the truth, and I get just as many as the dragon allows.
 5. I win when the list I show him is right in every entry, and only then.
+6. Every amount that counts in a room's sum is on the board, during a case and after it.
+7. My list never has a correction that a recount has disproved.
+8. Being reminded of what a recount found never costs a star, and tells me nothing new.
 
 ## Other rules
+- A chest can "still explain the difference" if it's wrong in some hoard that fits all that the player has been told: the total, the room tallies, the number of mistakes and the recounts. So a hint may dismiss an entry that fits the overall gap alone, if a tally rules it out.
+- Only neighboring digits swap, so 712 can't stand for 217.
+- A doubled entry shows twice what its chest holds. It isn't a line that appears twice.
+- A zero is added or lost only at the end of an entry. A zero that trades places with its neighbor counts as swapped digits.
+- Only the first case is always 270 over.
 - The player is told how many mistakes there are, and no entry has more than one.
 - Entries have two or three digits, and no two in a case are equal. A swap never puts a zero in front.
 - No planted mistake cancels another, and a list is never off by 0. Hints don't rely on this or on the entries' sizes, since the player isn't told.
@@ -26,6 +27,8 @@
 - A correction can be any amount from 1 to 9990, which is the most that an entry could stand for. The sums and gaps on the screen follow the corrections.
 - The dragon won't look at a list that doesn't balance, and that costs nothing. One that balances but is wrong loses the case.
 - A case that's lost or given up shows its answer, and its level is dealt again with new numbers. After the seventh is won, a new game begins with no stars.
-- Hints first ask for a corrected chest back, if the clerk must have had it right. Then they clear the innocent chests of one room that's off, then name a safe recount, and then a mistake. If no recount is sure to be enough, a hint says so, and lists every chest that could be wrong. Hearing a hint again is free.
+- While a recount has exposed a mistake that isn't put right, `h` only reminds the player of it: the chest, what it holds and what to type. With several, it takes the lowest number. A reminder clears no chest, and isn't counted as a hint.
+- Otherwise, hints first ask for a corrected chest back, if the clerk must have had it right. Then they clear the innocent chests of one room that's off, then name a safe recount, and then a mistake. If no recount is sure to be enough, a hint says so, and lists every chest that could be wrong. Hearing a hint again is free.
 - In cases 6 and 7, typing a chest's number shows, for free, what its entry could stand for.
+- A paste is ignored.
 - Giving up and quitting ask first, but Ctrl-C doesn't, and nor does q in a window that's too small. Nothing is saved.
