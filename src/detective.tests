@@ -21,6 +21,10 @@ pub data Scene {
   recounts: Int,
 }
 
+pub fn Scene.mark(self, number: Int) -> Text {
+  (@lines.first_where(line => line.number == number) else panic("no chest {number}")).mark
+}
+
 // The true values of the entries that are wrong, by chest number.
 pub type Theory = Map<Int, Int>
 

@@ -1,0 +1,45 @@
+// What becomes of a correction when its chest is recounted, and when the case ends. With seed 3,
+// the Crypt is the first room. It lists 540, 630 and 300 in chests 1 to 3, and chest 1 holds 270.
+import ./detective { read_scene }
+import ./player { Player }
+
+test "a recount strikes out the correction that it disproves" {
+  var player = Player(1, seed: 3)
+  scene = read_scene(player.press("2=360\r2\r"))
+  expect scene.mark(2) == "✓" and scene.sums[0] == "1968" and scene.gaps[0] == "+270 (9×30)"
+  expect scene.recounts == 1
+  expect scene.remark.starts_with(
+    "Chest 2 holds 630, just as it's listed. I've struck out your 360."
+  )
+  expect player.press("s").contains("doesn't even add up") and player.app.inquiry.stage is :open
+}
+
+test "a recount that disproves both the clerk and the player leaves the true value to be typed" {
+  var player = Player(1, seed: 3)
+  scene = read_scene(player.press("1=5\r1\r"))
+  expect scene.mark(1) == "is 270!" and scene.sums[0] == "1968"
+  expect scene.remark
+    == "Chest 1 holds 270, not 540! CLERK! I've struck out your 5. Type 1=270 to put it right."
+  expect read_scene(player.press("1=5\r")).sums[0] == "1968"
+  expect player.press("1=270\rs").contains("The list is right. ★★★")
+}
+
+test "a confirmed correction stays, and can be undone but not changed" {
+  var player = Player(1, seed: 3)
+  expect player.press("1=270\r1\r").contains("540 → 270 ✓")
+  refused = read_scene(player.press("1=5\r"))
+  expect refused.mark(1) == "→ 270 ✓" and refused.sums[0] == "1698"
+  undone = read_scene(player.press(each("1=540\r", "1=\r")))
+  expect undone.mark(1) == "is 270!" and undone.sums[0] == "1968"
+}
+
+test "any other amount for a recounted chest is refused at no cost, as the preview warns" {
+  var player = Player(1, seed: 3)
+  before = read_scene(player.press("1\r"))
+  amount = each("5", "27", "9990", "0", "9999")
+  expect player.press("1={amount}")
+    .contains(" > 1={amount}_   Chest 1 holds 270, so he'll refuse this amount.")
+  after = read_scene(player.press("\r"))
+  expect after.remark == "I counted chest 1 myself, and it holds 270. I won't write that down."
+  expect after.lines == before.lines and after.sums == before.sums and after.recounts == 1
+}
