@@ -54,6 +54,8 @@ fn Auditor.check_sums(self, scene: Scene) {
   for room, gap in scene.gaps {
     lines = @opening.lines.filter(line => line.room == room)
     expect scene.sums[room] == "{lines.sum(line => @listed(line))}"
+    shown = scene.lines.filter(line => line.room == room)
+    expect scene.sums[room] == "{shown.sum(line => line.amount())}"
     if @opening.tallies.has(room) {
       expect scene.tallies.get(room) == lines.sum(line => @coins(line))
       expect gap == gap_with_ninths(@error_in(lines))
@@ -92,18 +94,26 @@ fn Auditor.check(self, screen: Str) {
 }
 
 fn Auditor.recount(edit self, number: Int) {
+  guess = @listed(@line(number))
   if @recounts_left() > 0 {
     @recounted.add(number)
     @theories.retain(theory => theory.get(number) == @truth.get(number))
+    if @corrections.get(number) != @coins(@line(number)) { _ = @corrections.swap_remove(number) }
   }
 
   screen = @player.press("{number}\r")
+  is_struck_out = @listed(@line(number)) != guess
+  expect read_scene(screen).remark.contains("struck out your {guess}.") == is_struck_out
   @check(screen)
 }
 
 fn Auditor.correct(edit self, number: Int, coins: Int) {
-  @corrections[number] = coins
-  screen = @player.press("{number}={coins}\r")
+  held = @coins(@line(number))
+  is_refused = @recounted.has(number) and coins != held and coins != @line(number).entry
+  if not is_refused { @corrections[number] = coins }
+  expect @player.press("{number}={coins}").contains("holds {held}, so he'll refuse") == is_refused
+  screen = @player.press("\r")
+  expect read_scene(screen).remark.contains("myself, and it holds {held}.") == is_refused
   @check(screen)
 }
 
@@ -237,7 +247,15 @@ fn Auditor.show_list(edit self) -> Bool {
 type Amount = Int where 1 <= it <= 9990
 
 // A number picks one of the chests, or for `mend` one of the mistakes.
-type Move = recount(u8) | correct(u8, Amount) | restore(u8) | mend(u8) | hint | follow_hint
+type Move =
+  | recount(u8)
+  | correct(u8, Amount)
+  | restore(u8)
+  | test_guess(u8, Amount)
+  | mend(u8)
+  | hint
+  | follow_hint
+
 type Moves = List<Move> where it.size <= 16
 
 fn Auditor.chest(self, choice: u8) -> Int { 1 + choice % @opening.lines.size }
@@ -247,6 +265,10 @@ fn Auditor.make(edit self, move: Move) {
     :recount(choice) => @recount(@chest(choice))
     :correct(choice, coins) => @correct(@chest(choice), coins)
     :restore(choice) => @restore(@chest(choice))
+    :test_guess(choice, coins) => {
+      @correct(@chest(choice), coins)
+      @recount(@chest(choice))
+    }
     :mend(choice) => {
       number = @truth.keys()[choice % @truth.size]
       @correct(number, @coins(@line(number)))
@@ -262,6 +284,18 @@ test "every gap is the effect of the mistakes that remain, as each is put right"
   auditor.check(screen)
   for mistake in 0..auditor.truth.size { auditor.make(:mend(u8(mistake))) }
   expect auditor.show_list()
+}
+
+test "a chest's corrections and its recount agree with the books, in any order" {
+  var auditor = Auditor(3, 1)
+  number = each(1, 2)  // The clerk has chest 1 wrong, and chest 2 right.
+  line = copy auditor.line(number)
+  for _ in 0..3 {
+    match each<Amount?>(none, 5, line.entry, auditor.coins(line)) {
+      some(coins) => auditor.correct(number, coins)
+      none => auditor.recount(number)
+    }
+  }
 }
 
 test "sums and gaps of every length can be read" {

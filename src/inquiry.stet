@@ -24,6 +24,12 @@ pub type Inquiry {
   claim every chest in @recounted { chest < @list.size }
   claim if @stage is :won { @list == @mystery.truth }
 
+  // The list never has a correction that a recount has disproved.
+  claim every chest in @recounted {
+    @list.get(chest) == @mystery.truth.get(chest)
+      or @list.get(chest) == @mystery.ledger.entries.get(chest)
+  }
+
   // The hoard never changes under the player, and a recount is never given back.
   claim every method {
     identical(@mystery, old @mystery) and @recounted.size >= (old @recounted).size
