@@ -23,8 +23,9 @@ None.
 - Entries have two or three digits, and no two in a case are equal. A swap never puts a zero in front.
 - No planted mistake cancels another, and a list is never off by 0. Hints don't rely on this or on the entries' sizes, since the player isn't told.
 - Every case opens with at least two explanations. They all agree on how many mistakes are behind each gap, since a briefing may tell the player that.
-- Recounting a chest again is free. A recount doesn't correct the list: the player still types the value.
-- A correction can be any amount from 1 to 9990, which is the most that an entry could stand for. The sums and gaps on the screen follow the corrections.
+- Recounting a chest again is free. A recount withdraws a correction that it disproves, so the chest goes back to the clerk's entry, and the dragon says so. It never types the true value for the player.
+- A recounted chest takes only its true contents, or the clerk's entry. Any other amount, even 0, is refused at no cost, and both the preview and the dragon say what the chest holds.
+- Any other chest can be corrected to any amount from 1 to 9990, which is the most that an entry could stand for. The sums and gaps on the screen follow the corrections.
 - The dragon won't look at a list that doesn't balance, and that costs nothing. One that balances but is wrong loses the case.
 - A case that's lost or given up shows its answer, and its level is dealt again with new numbers. After the seventh is won, a new game begins with no stars.
 - While a recount has exposed a mistake that isn't put right, `h` only reminds the player of it: the chest, what it holds and what to type. With several, it takes the lowest number. A reminder clears no chest, and isn't counted as a hint.

@@ -2,7 +2,7 @@
 import random { Rng }
 import ./deal { deal }
 import ./draft { Command, Draft }
-import ./inquiry { Inquiry, can_be_settled, is_list_right }
+import ./inquiry { Inquiry, can_be_settled, is_list_right, list_after_recount, may_list }
 import ./levels { Level, levels }
 import ./slips { Coins }
 import ./speech
@@ -46,20 +46,38 @@ pub fn App.new(seed: Int, case_number: CaseNumber) -> App {
 
 pub fn App.level(self) -> read Level { levels[@case_number - 1] }
 
-pub fn App.command(self) -> Command? { @draft.command(@inquiry.list.size) }
+// The line as it's read, before anything that's known of its chest is taken into account.
+fn App.typed(self) -> Command? { @draft.command(@inquiry.list.size) }
+
+// What Enter would do. A recounted chest takes only its true contents, or the clerk's entry.
+pub fn App.command(self) -> Command? {
+  command = try @typed()
+  match command {
+    :correct(chest, coins)
+      if @inquiry.known_contents(chest) is some(held)
+        and coins != held
+        and coins != @inquiry.ledger().entries[chest] => :ruled_out(chest, held)
+    :impossible_amount(chest) if @inquiry.known_contents(chest) is some(held) =>
+      :ruled_out(chest, held)
+    else => command
+  }
+}
 
 // Carries out the line that has been typed.
 pub fn App.enter(edit self) {
-  // Only a correction or its undoing changes the list, and only at the chest that was typed.
-  claim @inquiry.list == match (old self).command() {
-    some(:correct(chest, coins)) => (old @inquiry.list).with_item_at(chest, coins)
+  // The list changes only at the chest that was typed: by a correction that no recount rules out,
+  // by its undoing, or by a recount that disproves it.
+  claim @inquiry.list == match (old self).typed() {
+    some(:recount(chest)) => list_after_recount(old @inquiry, chest)
+    some(:correct(chest, coins)) if may_list(old @inquiry, chest, coins) =>
+      (old @inquiry.list).with_item_at(chest, coins)
     some(:restore(chest)) =>
       (old @inquiry.list).with_item_at(chest, @inquiry.ledger().entries[chest])
     else => old @inquiry.list
   }
 
   // The chest that was typed is recounted if any recounts are left, and nothing else uses one up.
-  claim @inquiry.recounted == match (old self).command() {
+  claim @inquiry.recounted == match (old self).typed() {
     some(:recount(chest))
       if (old @inquiry).recounts_left() > 0 and not (old @inquiry.recounted).has(chest) =>
         old @inquiry.recounted + [chest]
@@ -76,11 +94,14 @@ pub fn App.enter(edit self) {
     :correct(chest, coins) => @correct(chest, coins)
     :restore(chest) => @correct(chest, @inquiry.ledger().entries[chest])
     :no_such_chest => @remark = speech.no_such_chest(@inquiry.list.size)
-    :impossible_amount => @remark = speech.impossible_amount
+    :impossible_amount(_) => @remark = speech.impossible_amount
+    :ruled_out(chest, held) => @remark = speech.ruled_out(chest, held)
   }
 }
 
 fn App.correct(edit self, chest: Size, coins: Coins) {
+  proved require may_list(@inquiry, chest, coins)
+
   @inquiry.correct(chest, coins)
   @remark = speech.after_correction(@inquiry, chest, coins)
 }

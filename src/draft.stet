@@ -13,7 +13,9 @@ pub type Command =
   | correct(Size, Coins)
   | restore(Size)
   | no_such_chest
-  | impossible_amount
+  | impossible_amount(Size)
+  // An amount that a recount has ruled out. Only `App.command` knows of those.
+  | ruled_out(chest: Size, held: Coins)
 
 pub fn Draft.new() -> Draft { Draft {} }
 
@@ -56,5 +58,5 @@ pub fn Draft.command(self, chest_count: Size) -> Command? {
   digits = @coins else return :recount(chest)
   if digits.is_empty() { return :restore(chest) }
   number = digits.to_int() else panic("only a few digits can be typed")
-  if Coins.of(number) is some(coins) { :correct(chest, coins) } else { :impossible_amount }
+  if Coins.of(number) is some(coins) { :correct(chest, coins) } else { :impossible_amount(chest) }
 }

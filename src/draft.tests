@@ -21,7 +21,7 @@ test "a number recounts, and = corrects or restores" {
 
 test "numbers that are out of range are refused" {
   expect typed(each("0", "16", "123", "16=5")).command(15) == :no_such_chest
-  expect typed(each("1=0", "1=9991")).command(15) == :impossible_amount
+  expect typed(each("1=0", "1=9991")).command(15) == :impossible_amount(0)
 }
 
 test "Backspace goes back over the =, and stray keys are ignored" {

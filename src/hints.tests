@@ -56,7 +56,7 @@ fn obey_hints(edit inquiry: Inquiry) {
   for _ in 0..30 {
     match inquiry.take_hint() {
       :dismiss(_, _) => {}
-      :recount(chest) => expect inquiry.recount(chest) is :counted(_)
+      :recount(chest) => expect inquiry.recount(chest) is :counted(_, _)
       :culprit(chest, slip) => {
         coins = slip.original(inquiry.ledger().entries[chest]) else panic("that slip doesn't fit")
         inquiry.correct(chest, coins)

@@ -8,7 +8,11 @@ import ./strategy { fewer_hoards_are_settled, is_settled_within, is_worth_recoun
 
 pub type Stage = open | won | lost
 
-pub type Recount = counted(Coins) | already_counted(Coins) | out_of_patience
+pub type Recount =
+  // `struck_out` is the correction that this recount disproved, if there was one.
+  | counted(coins: Coins, struck_out: Coins?)
+  | already_counted(Coins)
+  | out_of_patience
 
 pub type Inquiry {
   mystery: Mystery,
@@ -106,6 +110,22 @@ pub spec fn is_wise_recount(inquiry: Inquiry, chest: Int) -> Bool {
 
 pub spec fn is_list_right(inquiry: Inquiry) -> Bool { inquiry.list == inquiry.mystery.truth }
 
+// If the recount is granted and the list has this chest wrong, it goes back to the clerk's entry.
+pub spec fn list_after_recount(inquiry: Inquiry, chest: Size) -> [Coins] {
+  if inquiry.recounts_left() > 0 and inquiry.list[chest] != inquiry.mystery.truth[chest] {
+    inquiry.list.with_item_at(chest, inquiry.mystery.ledger.entries[chest])
+  } else {
+    inquiry.list
+  }
+}
+
+// A recounted chest takes only its true contents, or the clerk's entry.
+pub spec fn may_list(inquiry: Inquiry, chest: Size, coins: Coins) -> Bool {
+  not inquiry.recounted.has(chest)
+    or inquiry.mystery.truth.get(chest) == coins
+    or inquiry.mystery.ledger.entries.get(chest) == coins
+}
+
 pub fn Inquiry.new(take mystery: Mystery) -> Inquiry {
   claim identical(result.mystery, old mystery) and result.stage is :open
   claim result.list == result.ledger().as_listed() and result.hints.is_empty()
@@ -188,20 +208,31 @@ pub fn Inquiry.solution(self) -> [Chest]? {
   if @stage is :open { none } else { @mystery.chests[..] }
 }
 
-// Asking about the same chest again is free.
+// A correction that the recount disproves is withdrawn. Asking about the same chest again is free.
 pub fn Inquiry.recount(edit self, chest: Size) -> Recount {
   require @stage is :open and chest < @list.size
-  claim if result is :counted(coins) | :already_counted(coins) { coins == @mystery.truth[chest] }
-  claim (result is :counted(_))
+  claim if result is :counted(coins, _) | :already_counted(coins) { coins == @mystery.truth[chest] }
+  claim (result is :counted(_, _))
     == ((old self).recounts_left() > 0 and not (old @recounted).has(chest))
-  claim @recounted == if result is :counted(_) { old @recounted + [chest] } else { old @recounted }
-  claim identical(self, Inquiry { ..old self, recounted: @recounted })
+  claim @recounted
+    == if result is :counted(_, _) { old @recounted + [chest] } else { old @recounted }
+  claim identical(self, Inquiry { ..old self, recounted: @recounted, list: @list })
+  claim @list == list_after_recount(old self, chest)
+  claim if result is :counted(_, struck_out) {
+    struck_out == if @list == old @list { none } else { (old @list).get(chest) }
+  }
 
   // A recount that a hint would name is granted, and keeps the answer within reach.
-  claim if is_wise_recount(old self, chest) { result is :counted(_) and can_be_settled(self) }
+  claim if is_wise_recount(old self, chest) { result is :counted(_, _) and can_be_settled(self) }
 
   if @known_contents(chest) is some(coins) { return :already_counted(coins) }
   if @recounts_left() == 0 { return :out_of_patience }
+  coins = @mystery.truth[chest]
+  var struck_out: Coins? = none
+  if @is_corrected(chest) and @list[chest] != coins {
+    struck_out = replace(edit @list[chest], @mystery.ledger.entries[chest])
+  }
+
   @recounted.push(chest)
   prove if is_wise_recount(old self, chest) { can_be_settled(self) } by {
     fewer_hoards_are_settled(
@@ -213,7 +244,7 @@ pub fn Inquiry.recount(edit self, chest: Size) -> Recount {
     )
   }
 
-  :counted(@mystery.truth[chest])
+  :counted(coins, struck_out)
 }
 
 // A hint that has been given before isn't counted again.
@@ -248,6 +279,7 @@ pub fn Inquiry.take_hint(edit self) -> Hint {
 
 pub fn Inquiry.correct(edit self, chest: Size, coins: Coins) {
   require @stage is :open and chest < @list.size
+  proved require may_list(self, chest, coins)
 
   // It changes just this chest, to just this amount.
   claim @list == (old @list).with_item_at(chest, coins)

@@ -2,9 +2,9 @@ import ./samples { three_suspects }
 
 test "recounts tell the truth until the dragon's patience runs out" {
   var inquiry = Inquiry.new(three_suspects())
-  expect inquiry.recount(0) == :counted(415)
+  expect inquiry.recount(0) == :counted(415, none)
   expect inquiry.recount(0) == :already_counted(415) and inquiry.recounts_left() == 1
-  expect inquiry.recount(1) == :counted(270)
+  expect inquiry.recount(1) == :counted(270, none)
   expect inquiry.recount(2) == :out_of_patience and inquiry.known_contents(2) is none
   expect inquiry.recount(1) == :already_counted(270)
 }

@@ -16,15 +16,17 @@ pub fn after_recount(inquiry: Inquiry, chest: Size, outcome: Recount) -> Text {
   number = chest + 1
   entry = inquiry.ledger().entries[chest]
   match outcome {
-    :counted(coins) if coins == entry =>
-      "Chest {number} holds {coins}, just as it's listed. {patience(inquiry.recounts_left())}"
-    :counted(coins) if coins == inquiry.list[chest] =>
+    :counted(coins, guess) if coins == entry => "Chest {number} holds {coins}, just as it's listed.{struck_out(guess)} {patience(inquiry.recounts_left())}"
+    :counted(coins, _) if coins == inquiry.list[chest] =>
       "Chest {number} holds {coins}, just as you said. {patience(inquiry.recounts_left())}"
-    :counted(coins) =>
-      "Chest {number} holds {coins}, not {entry}! CLERK! Type {number}={coins} to put it right."
+    :counted(coins, guess) => "Chest {number} holds {coins}, not {entry}! CLERK!{struck_out(guess)} Type {number}={coins} to put it right."
     :already_counted(coins) => "I've counted chest {number} already. It still holds {coins}."
     :out_of_patience => "NO. More. Counting. Work it out from what you have."
   }
+}
+
+fn struck_out(guess: Coins?) -> Text {
+  if guess is some(amount) { " I've struck out your {amount}." } else { "" }
 }
 
 table patience(recounts_left: Size) -> Str {
@@ -71,6 +73,10 @@ pub fn hint(given: Hint) -> Text {
 
 pub fn no_such_chest(chest_count: Size) -> Text {
   "My chests are numbered from 1 to {chest_count}. I would know if I had another."
+}
+
+pub fn ruled_out(chest: Size, held: Coins) -> Text {
+  "I counted chest {chest + 1} myself, and it holds {held}. I won't write that down."
 }
 
 pub const impossible_amount = "No slip of the pen could hide an amount like that."

@@ -163,6 +163,7 @@ fn preview(app: App) -> Text {
     :correct(chest, coins) => "Enter corrects chest {chest + 1} to {coins}."
     :restore(chest) => "Type its true value. Enter alone restores chest {chest + 1}."
     :no_such_chest => "There's no such chest."
-    :impossible_amount => "No chest could hold that."
+    :impossible_amount(_) => "No chest could hold that."
+    :ruled_out(chest, held) => "Chest {chest + 1} holds {held}, so he'll refuse this amount."
   }
 }
