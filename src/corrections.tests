@@ -43,3 +43,21 @@ test "any other amount for a recounted chest is refused at no cost, as the previ
   expect after.remark == "I counted chest 1 myself, and it holds 270. I won't write that down."
   expect after.lines == before.lines and after.sums == before.sums and after.recounts == 1
 }
+
+test "a refused recount leaves a wrong correction, which is crossed once the case is lost" {
+  var player = Player(1, seed: 3)
+  refused = read_scene(player.press("4\r5\r2=360\r2\r"))
+  expect refused.remark.starts_with("NO. More. Counting.")
+  expect refused.mark(2) == "→ 360" and refused.sums[0] == "1698"
+  screen = player.press("s")
+  expect screen.contains("The dragon smolders.") and read_scene(screen).sums[0] == "1698"
+  expect screen.contains("630 → 360 ✗") and screen.contains("540 is 270!")
+}
+
+test "the longest wrong correction and its cross fit in one of four rooms" {
+  var player = Player(3, seed: 1)
+  screen = player.press("14=9990\rgy")
+  expect screen.contains("│  #14  932 → 9990✗│") and screen.contains("932 for 466")
+  scene = read_scene(screen)
+  expect scene.room_names[2] == "Lava Shelf" and scene.sums[2] == "12306"
+}
