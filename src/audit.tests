@@ -16,6 +16,7 @@ type Auditor {
   recounted: Set<Int> = Set(),
   cleared: Set<Int> = Set(),
   hints_heard: Set<Text> = Set(),
+  is_over: Bool = false,
 }
 
 // He reads the answer by giving up in a second game with the same seed.
@@ -75,14 +76,24 @@ fn Auditor.check_sums(self, scene: Scene) {
   expect scene.totals_line == totals
 }
 
-// Nothing but a recount may give away what a chest holds.
+// Nothing but a recount or the end of the case may give away what a chest holds.
 fn Auditor.expected_mark(self, line: Line) -> Text {
   correction = if @listed(line) == line.entry { "" } else { "→ {@listed(line)}" }
-  if not @recounted.has(line.number) {
+  is_known = if @is_over {
+    @truth.has(line.number) or not correction.is_empty()
+  } else {
+    @recounted.has(line.number)
+  }
+
+  if not is_known {
     return if correction.is_empty() and @cleared.has(line.number) { "cleared" } else { correction }
   }
 
-  if @listed(line) == @coins(line) { "{correction} ✓".trim() } else { "is {@coins(line)}!" }
+  if @listed(line) == @coins(line) { return "{correction} ✓".trim() }
+  if correction.is_empty() { return "is {@coins(line)}!" }
+
+  // Each of four rooms is a column too narrow for four digits and a space.
+  if @listed(line) > 999 and @opening.gaps.size == 4 { "{correction}✗" } else { "{correction} ✗" }
 }
 
 fn Auditor.check(self, screen: Str) {
@@ -240,8 +251,15 @@ fn Auditor.show_list(edit self) -> Bool {
   is_balanced = @error_in(lines) == 0
     and @opening.tallies.all((room, _) => @error_in(lines.filter(line => line.room == room)) == 0)
   expect screen.contains("The dragon smolders.") == (is_balanced and not is_won)
-  if not is_balanced { @check(screen) }
+  @is_over = is_balanced
+  @check(screen)
   is_won
+}
+
+fn Auditor.give_up(edit self) {
+  screen = @player.press("gy")
+  @is_over = true
+  @check(screen)
 }
 
 type Amount = Int where 1 <= it <= 9990
@@ -313,6 +331,16 @@ test "the screen agrees with the auditor's books, and only a right list wins" (
   var auditor = Auditor(case_number, seed)
   for move in moves { auditor.make(move) }
   _ = auditor.show_list()
+  if not auditor.is_over { auditor.give_up() }
+}
+
+test "wrong corrections of every length can be read once a case is over" {
+  var auditor = Auditor(each(1..=7), 1)
+  for number in 1..=auditor.opening.lines.size {
+    auditor.correct(number, [1, 99, 999, 1000, 9990][number % 5])
+  }
+
+  auditor.give_up()
 }
 
 test "the dragon's words lead to a win, even from a list with a wrong correction" {

@@ -8,7 +8,7 @@ pub fn Line.is_cleared(self) -> Bool { @mark == "cleared" }
 
 // The amount that a reader would add up for this line: its correction, or else its entry.
 pub fn Line.amount(self) -> Int {
-  if @mark.starts_with("→") { number_near(@mark, "→", 1) } else { @entry }
+  if @mark.starts_with("→") { number_near(@mark.replace("✗", ""), "→", 1) } else { @entry }
 }
 
 pub data Scene {
