@@ -27,6 +27,7 @@ None.
 - A recounted chest takes only its true contents, or the clerk's entry. Any other amount, even 0, is refused at no cost, and both the preview and the dragon say what the chest holds.
 - Any other chest can be corrected to any amount from 1 to 9990, which is the most that an entry could stand for. The sums and gaps on the screen follow the corrections.
 - The dragon won't look at a list that doesn't balance, and that costs nothing. One that balances but is wrong loses the case.
+- Once a case is over, a wrong correction stays beside its entry, as in "630 → 360 ✗". With four rooms, a four-digit amount has no space before its ✗, so that both fit.
 - A case that's lost or given up shows its answer, and its level is dealt again with new numbers. After the seventh is won, a new game begins with no stars.
 - While a recount has exposed a mistake that isn't put right, `h` only reminds the player of it: the chest, what it holds and what to type. With several, it takes the lowest number. A reminder clears no chest, and isn't counted as a hint.
 - Otherwise, hints first ask for a corrected chest back, if the clerk must have had it right. Then they clear the innocent chests of one room that's off, then name a safe recount, and then a mistake. If no recount is sure to be enough, a hint says so, and lists every chest that could be wrong. Hearing a hint again is free.

@@ -42,6 +42,11 @@ fn annotation(inquiry: Inquiry, chest: Size) -> Run {
 
   match known {
     some(coins) if coins == current => run("{correction} ✓", good)
+    some(_) if inquiry.is_corrected(chest) => {
+      // In one of four rooms, four digits leave no column for a space before the cross.
+      is_tight = current > 999 and inquiry.ledger().rooms.size >= 4
+      run(correction + if is_tight { "✗" } else { " ✗" }, bad)
+    }
     some(coins) => run(" is {coins}!", bad)
     none if correction.is_empty() and inquiry.dismissed.has(chest) => run(" cleared", faint)
     none => run(correction, pencil)
