@@ -2,7 +2,9 @@
 import random { Rng }
 import ./deal { deal }
 import ./draft { Command, Draft }
-import ./inquiry { Inquiry, can_be_settled, is_list_right, list_after_recount, may_list }
+import ./inquiry {
+  Inquiry, can_be_settled, has_exposed_mistake, is_list_right, list_after_recount, may_list,
+}
 import ./levels { Level, levels }
 import ./slips { Coins }
 import ./speech
@@ -108,6 +110,12 @@ fn App.correct(edit self, chest: Size, coins: Coins) {
 
 pub fn App.take_hint(edit self) {
   claim @inquiry.list == old @inquiry.list and @inquiry.recounted == old @inquiry.recounted
+
+  // Being reminded of what a recount found never costs a star, or marks anything on the board.
+  claim if has_exposed_mistake(old @inquiry) {
+    @case_stars() == (old self).case_stars()
+      and identical(self, App { ..old self, remark: @remark })
+  }
 
   @remark = speech.hint(@inquiry.take_hint())
 }

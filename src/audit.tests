@@ -136,6 +136,7 @@ fn Auditor.restore(edit self, number: Int) {
 
 // What the player would take a hint's words to mean.
 type Advice =
+  | reminder(Int)
   | forget(List<Int>)
   | ask(Int)
   | gamble(in_doubt: List<Int>, wrong: List<Int>)
@@ -148,6 +149,7 @@ fn chests_named(text: Str) -> List<Int> {
 }
 
 fn understand(remark: Str) -> Advice {
+  if remark.starts_with("I've told you") { return :reminder(number_near(remark, "chest", 1)) }
   if remark.starts_with("Forget") { return :forget(chests_named(remark)) }
   if remark.contains("I'd ask about") { return :ask(number_near(remark, "chest", 1)) }
   if remark.starts_with("You've squandered") {
@@ -175,9 +177,20 @@ fn Auditor.is_list_right(self) -> Bool { @opening.lines.all(line => @listed(line
 fn Auditor.take_hint(edit self) -> Advice {
   screen = @player.press("h")
   remark = read_scene(screen).remark
-  @hints_heard.add(remark)
   advice = understand(remark)
+  exposed = @recounted.keys().filter(number => @listed(@line(number)) != @coins(@line(number)))
+  if exposed.min() is some(lowest) {
+    expect advice == :reminder(lowest)
+  } else {
+    @hints_heard.add(remark)
+  }
+
   match advice {
+    :reminder(number) => {
+      coins = @coins(@line(number))
+      expect exposed.has(number)
+      expect remark.ends_with(" holds {coins}. Type {number}={coins} to put it right.")
+    }
     :forget(numbers) => {
       expect not numbers.is_empty()
       for number in numbers {
@@ -215,7 +228,7 @@ fn Auditor.follow_hint(edit self) -> Advice {
   advice = @take_hint()
   match advice {
     :ask(number) => @recount(number)
-    :mend(number) => @correct(number, @coins(@line(number)))
+    :reminder(number) | :mend(number) => @correct(number, @coins(@line(number)))
     :restore(number) => @restore(number)
     :forget(_) | :gamble(_, _) | :show => {}
   }
@@ -264,12 +277,13 @@ fn Auditor.give_up(edit self) {
 
 type Amount = Int where 1 <= it <= 9990
 
-// A number picks one of the chests, or for `mend` one of the mistakes.
+// A number picks one of the chests, or for `expose` and `mend` one of the mistakes.
 type Move =
   | recount(u8)
   | correct(u8, Amount)
   | restore(u8)
   | test_guess(u8, Amount)
+  | expose(u8)
   | mend(u8)
   | hint
   | follow_hint
@@ -287,6 +301,7 @@ fn Auditor.make(edit self, move: Move) {
       @correct(@chest(choice), coins)
       @recount(@chest(choice))
     }
+    :expose(choice) => @recount(@truth.keys()[choice % @truth.size])
     :mend(choice) => {
       number = @truth.keys()[choice % @truth.size]
       @correct(number, @coins(@line(number)))

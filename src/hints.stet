@@ -1,14 +1,16 @@
 // Chooses a hint. This module can't see the truth, so a hint is only what the player could have
 // worked out.
 import ./inquiry {
-  Inquiry, can_be_settled, could_be_wrong, has_one_explanation, is_surely_wrong, is_undecided,
-  is_wise_recount, still_explains,
+  Inquiry, can_be_settled, could_be_wrong, has_exposed_mistake, has_one_explanation, is_exposed,
+  is_surely_wrong, is_undecided, is_wise_recount, still_explains,
 }
 import ./ledger { Hoard, Room }
-import ./slips { Slip }
+import ./slips { Coins, Slip }
 import ./strategy { is_in_doubt, is_settled, safe_recount }
 
 pub type Hint =
+  // A recount found this much in the chest, and the list doesn't say so yet.
+  | reminder(Size, Coins)
   | dismiss(room: Text, chests: List<Size>)
   | recount(Size)
   // Too many recounts were wasted to be sure of the chests in doubt. The `wrong` ones are wrong in
@@ -22,6 +24,9 @@ pub type Hint =
 pub spec fn is_warranted(inquiry: Inquiry, hint: Hint) -> Bool {
   entries = inquiry.ledger().entries
   match hint {
+    :reminder(chest, coins) => is_exposed(inquiry, chest)
+      and inquiry.known_contents(chest) == coins
+      and every earlier in 0..chest { not is_exposed(inquiry, earlier) }
     :dismiss(_, chests) => every chest in chests {
       not could_be_wrong(inquiry, chest) and inquiry.list.get(chest) == entries.get(chest)
     }
@@ -43,13 +48,20 @@ pub spec fn is_warranted(inquiry: Inquiry, hint: Hint) -> Bool {
   }
 }
 
-// Hints first undo the corrections that can't be right, then thin out the rooms that don't balance,
-// then guide the recounts, and then name the mistakes.
+// A reminder comes before all else. Hints then undo the corrections that can't be right, thin out
+// the rooms that don't balance, guide the recounts, and at last name the mistakes.
 pub fn next_hint(inquiry: Inquiry) -> Hint {
   claim is_warranted(inquiry, result)
+  claim (result is :reminder(_, _)) == has_exposed_mistake(inquiry)
+
+  chest_count = inquiry.list.size
+  for chest in 0..chest_count {
+    if inquiry.known_contents(chest) is some(coins) and inquiry.list[chest] != coins {
+      return :reminder(chest, coins)
+    }
+  }
 
   hoards = inquiry.explanations()
-  chest_count = inquiry.list.size
   for chest in 0..chest_count {
     if inquiry.is_corrected(chest) and is_innocent(inquiry, hoards, chest) {
       return :restore(chest)

@@ -16,10 +16,32 @@ test "hints clear the bystanders, guide the recounts and then name the mistake" 
   expect inquiry.take_hint() == :present
 }
 
+// The Cave of `three_suspects`, with a second mistake that keeps its gap open.
+fn two_in_the_cave() -> Mystery {
+  chests = three_suspects().chests[..4] + [Chest { coins: 19, entry: 38, slip: :doubled }]
+  plans = [RoomPlan { name: "Cave", first: 0, end: 5, is_scorched: false }]
+  Mystery.new(chests, plans, 2) else panic("two recounts settle it")
+}
+
 test "finding the mistake clears its lookalikes" {
-  var inquiry = Inquiry.new(three_suspects())
+  var inquiry = Inquiry.new(two_in_the_cave())
   _ = inquiry.recount(1)
+  inquiry.correct(1, 270)
   expect inquiry.take_hint() == :dismiss("Cave", [0, 2, 3])
+}
+
+test "reminders go from the lowest chest up, come before any hint, and aren't counted" {
+  var inquiry = Inquiry.new(two_in_the_cave())
+  inquiry.correct(0, 5)
+  for chest in [4, 1] { _ = inquiry.recount(chest) }
+  expect inquiry.take_hint() == :reminder(1, 270)
+  inquiry.correct(1, 270)
+  expect inquiry.take_hint() == :reminder(4, 19)
+  expect inquiry.hints.is_empty() and inquiry.dismissed.is_empty()
+  inquiry.correct(4, 19)
+  expect inquiry.take_hint() == :restore(0)
+  inquiry.correct(1, 540)
+  expect inquiry.take_hint() == :reminder(1, 270) and inquiry.hints.size == 1
 }
 
 test "burnt rooms are thinned out only while their shared gap is open" {
@@ -42,6 +64,7 @@ test "a wrong correction doesn't mislead the hints" {
   inquiry.correct(0, 145)
   expect inquiry.take_hint() == :recount(0)
   _ = inquiry.recount(1)
+  inquiry.correct(1, 270)
   expect inquiry.take_hint() == :restore(0)
 }
 
@@ -55,6 +78,7 @@ test "after a wasted recount, a hint admits that it's a gamble, and repeating it
 fn obey_hints(edit inquiry: Inquiry) {
   for _ in 0..30 {
     match inquiry.take_hint() {
+      :reminder(chest, coins) => inquiry.correct(chest, coins)
       :dismiss(_, _) => {}
       :recount(chest) => expect inquiry.recount(chest) is :counted(_, _)
       :culprit(chest, slip) => {

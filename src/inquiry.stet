@@ -83,6 +83,15 @@ pub spec fn is_surely_wrong(inquiry: Inquiry, chest: Int) -> Bool {
   could_be_wrong(inquiry, chest) and not is_undecided(inquiry, chest)
 }
 
+// A recount has shown that the list has this chest wrong, and it hasn't been put right.
+pub spec fn is_exposed(inquiry: Inquiry, chest: Size) -> Bool {
+  inquiry.recounted.has(chest) and inquiry.list.get(chest) != inquiry.mystery.truth.get(chest)
+}
+
+pub spec fn has_exposed_mistake(inquiry: Inquiry) -> Bool {
+  any chest in inquiry.recounted { is_exposed(inquiry, chest) }
+}
+
 pub spec fn has_one_explanation(inquiry: Inquiry) -> Bool {
   every hoard: Hoard {
     still_explains(inquiry, hoard) == (hoard == inquiry.mystery.truth)
@@ -247,18 +256,31 @@ pub fn Inquiry.recount(edit self, chest: Size) -> Recount {
   :counted(coins, struck_out)
 }
 
-// A hint that has been given before isn't counted again.
+// A reminder isn't counted, and nor is a hint that has been given before.
 pub fn Inquiry.take_hint(edit self) -> Hint {
   require @stage is :open
   claim @dismissed
     == if result is :dismiss(_, chests) { old @dismissed + chests } else { old @dismissed }
-  claim @hints == if (old @hints).has(result) { old @hints } else { old @hints + [result] }
+  claim @hints
+    == if result is :reminder(_, _) or (old @hints).has(result) {
+      old @hints
+    } else {
+      old @hints + [result]
+    }
+
   claim identical(self, Inquiry { ..old self, dismissed: @dismissed, hints: @hints })
   claim is_warranted(old self, result)
+  claim (result is :reminder(_, _)) == has_exposed_mistake(old self)
+
+  // No hint that counts is spent on pointing at a chest that has been recounted.
+  claim if result is :recount(chest) | :culprit(chest, _) | :restore(chest) {
+    not @recounted.has(chest)
+  }
 
   // Whoever does as a hint says never forgets a wrong entry, spoils a right one or shows a wrong
   // list.
   claim match result {
+    :reminder(chest, coins) => @recounted.has(chest) and coins == @mystery.truth[chest]
     :dismiss(_, chests) => every chest in chests { @list.get(chest) == @mystery.truth.get(chest) }
     :culprit(chest, slip) => @mystery.chests[chest].slip == slip
     :restore(chest) => @mystery.chests[chest].slip is none
@@ -273,7 +295,7 @@ pub fn Inquiry.take_hint(edit self) -> Hint {
   prove still_explains(self, @mystery.truth)
   proof if hint is :culprit(chest, _) { only_its_own_slip_fits(@mystery.chests[chest]) }
   if hint is :dismiss(_, chests) { @dismissed.extend(chests) }
-  @hints.push_unique(hint)
+  if hint is not :reminder(_, _) { @hints.push_unique(hint) }
   hint
 }
 

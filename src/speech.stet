@@ -58,6 +58,7 @@ fn listed(chests: [Size]) -> Text {
 
 pub fn hint(given: Hint) -> Text {
   match given {
+    :reminder(chest, coins) => "I've told you already: chest {chest + 1} holds {coins}. Type {chest + 1}={coins} to put it right."
     :dismiss(room, chests) => "Forget {listed(chests)} in the {room}. However you explain my counts, the clerk got that much right."
     :recount(chest) => "If I were you, and smaller, I'd ask about chest {chest + 1}. Whatever it holds, you'll have recounts enough."
     :gamble(in_doubt, wrong) => {

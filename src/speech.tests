@@ -12,6 +12,8 @@ test listed {
 
 test "each hint names just its own chests" {
   expect hint(:dismiss("Cave", [0, 3])).starts_with("Forget #1 and #4 in the Cave. ")
+  expect hint(:reminder(6, 145))
+    == "I've told you already: chest 7 holds 145. Type 7=145 to put it right."
   expect hint(:recount(6)).contains("I'd ask about chest 7. ")
   expect hint(:gamble([1, 2, 4], [])).ends_with("Still in doubt: #2, #3 and #5.")
   expect hint(:gamble([1, 2], [0, 8])).ends_with("doubt: #2 and #3. Wrong for sure: #1 and #9.")

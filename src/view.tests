@@ -189,6 +189,24 @@ test "a hint marks the chests that it dismisses, and costs a star" {
   expect player.press("{player.answer()}s").contains("★★☆") and player.app.stars == 2
 }
 
+test "h only repeats what a recount found until it's put right, and that's free" {
+  var player = Player(3)
+  _ = player.press("1\r")
+  for _ in 0..3 {
+    screen = player.press("h")
+    expect read_scene(screen).remark.contains("Type 1=315 ") and not screen.contains("cleared")
+  }
+
+  expect player.press("1=315\r14=466\rs").contains("The list is right. ★★★")
+}
+
+test "the hint after a reminder is the first that counts" {
+  var player = Player(3)
+  expect read_scene(player.press("1\rh1=315\rh")).remark
+    .starts_with("Forget #11, #12, #13 and #15 ")
+  expect player.press("14=466\rs").contains("The list is right. ★★☆")
+}
+
 test "a hint doesn't dismiss the chest whose correction has put its room off" {
   var player = Player(1)
   expect read_scene(player.press("")).gaps[0] == "0 ✓"
@@ -204,6 +222,13 @@ test "a hint that lists the suspects doesn't leave out one that has to be wrong"
   expect remark.starts_with("You've squandered") and remark.contains("#14")
 }
 
+// Has a chest recounted, and types what it holds, so that no reminder stands before the hints.
+fn Player.recount_and_correct(edit self, number: Int) -> Int {
+  coins = number_near(@press("{number}\r"), "holds", 1)
+  _ = @press("{number}={coins}\r")
+  coins
+}
+
 test "a recount that's safe by the last case's briefing isn't called squandered" {
   var player = Player(7, seed: 1951)
   scene = read_scene(player.press(""))
@@ -211,7 +236,8 @@ test "a recount that's safe by the last case's briefing isn't called squandered"
   burnt = scene.lines.filter(line => not scene.tallies.has(line.room))
   theories = scene.theories().filter(theory => burnt.count(line => theory.has(line.number)) == 2)
   number = each(sure_recounts(theories, scene.recounts))
-  expect not player.press("{number}\rhhhhh").contains("squandered")
+  _ = player.recount_and_correct(number)
+  expect not player.press("hhhhh").contains("squandered")
 }
 
 test "only the entries that a hint has cleared are dimmed" {
@@ -280,7 +306,7 @@ test "a detective who sees only the screen wins every case, and no hint clears a
 
     if theories.size == 1 { break }
     number = sure_recounts(theories, recounts).first() else panic("this case would take luck")
-    coins = number_near(player.press("{number}\r"), "holds", 1)
+    coins = player.recount_and_correct(number)
     entry = (scene.lines.first_where(line => line.number == number) else panic("not listed")).entry
     theories.retain(theory => (theory.get(number) else entry) == coins)
     recounts -= 1

@@ -27,10 +27,10 @@ fn main() {
   terminal = Exec.stream(child, :input) else panic("it has no terminal")
   var screen = tui.Pane.new(80, 24, 0)
   wait_for(terminal, edit screen, "gap +270")
-  terminal.add("1\r".bytes)
-  wait_for(terminal, edit screen, "Chest 1 holds")
   terminal.add("h".bytes)
   wait_for(terminal, edit screen, "cleared")
+  terminal.add("1\r".bytes)
+  wait_for(terminal, edit screen, "Chest 1 holds")
   terminal.add("gy".bytes)
   wait_for(terminal, edit screen, "The dragon smolders.")
   terminal.add("qy".bytes)
