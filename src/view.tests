@@ -84,6 +84,15 @@ test "a mistyped line costs nothing" {
   expect player.app.inquiry.recounts_left() == 2 and not player.app.inquiry.is_corrected(0)
 }
 
+test "s waits for a line that's typed but not entered" {
+  var player = Player(1, seed: 3)
+  screen = player.press("1=270s")
+  expect screen.contains(" > 1=270_") and player.app.inquiry.stage is :open
+  expect read_scene(screen).sums[0] == "1968"
+  expect read_scene(screen).remark.contains("Press Enter or Esc first")
+  expect player.press("\rs").contains("The list is right. ★★★")
+}
+
 test "a Backspace that sends Ctrl-H works, and so does an Enter that sends a line feed" {
   var player = Player(1)
   _ = player.press(each("1\x082\r", "2\n"))
