@@ -110,6 +110,7 @@ fn App.correct(edit self, chest: Size, coins: Coins) {
 
 pub fn App.take_hint(edit self) {
   claim @inquiry.list == old @inquiry.list and @inquiry.recounted == old @inquiry.recounted
+  claim @draft == old @draft
 
   // Being reminded of what a recount found never costs a star, or marks anything on the board.
   claim if has_exposed_mistake(old @inquiry) {
@@ -137,6 +138,10 @@ pub fn App.case_stars(self) -> Size {
 }
 
 pub fn App.present(edit self) {
+  // A line that's typed but not entered is never lost, and no list is judged without it.
+  claim @draft == old @draft
+  claim @draft.is_empty() or identical(@inquiry, old @inquiry)
+
   claim (@inquiry.stage is :won) == is_list_right(old @inquiry)
   claim @inquiry.list == old @inquiry.list and @inquiry.recounted == old @inquiry.recounted
   claim @stars == old @stars + if @inquiry.stage is :won { (old self).case_stars() } else { 0 }

@@ -93,6 +93,22 @@ test "s waits for a line that's typed but not entered" {
   expect player.press("\rs").contains("The list is right. ★★★")
 }
 
+test "no key that doesn't edit or enter the line loses it, or ends the case behind it" {
+  var player = Player(1, seed: 3)
+
+  // The list doesn't balance, balances but is wrong, or is right.
+  _ = player.press(each("", "2=360\r", "1=270\r"))
+  line = each("1", "1=", "1=270", "99")
+  _ = player.press(line)
+  var others = List
+    .filled_by(95, at => "{Char(u8(' ' + at))}")
+    .filter(key => not "0123456789= ?gq".contains(key))
+  others.extend(["\t", "??", "?q", "?\x1b", "gn", "g\x1b", "qn", "q\x1b"])
+  for keys in others {
+    expect player.press(keys).contains(" > {line}_") and player.app.inquiry.stage is :open
+  }
+}
+
 test "a Backspace that sends Ctrl-H works, and so does an Enter that sends a line feed" {
   var player = Player(1)
   _ = player.press(each("1\x082\r", "2\n"))
