@@ -26,6 +26,7 @@ None.
 - Recounting a chest again is free. A recount withdraws a correction that it disproves, so the chest goes back to the clerk's entry, and the dragon says so. It never types the true value for the player.
 - A recounted chest takes only its true contents, or the clerk's entry. Any other amount, even 0, is refused at no cost, and both the preview and the dragon say what the chest holds.
 - Any other chest can be corrected to any amount from 1 to 9990, which is the most that an entry could stand for. The sums and gaps on the screen follow the corrections.
+- While a line is typed but not entered, `s` doesn't show the list. The line stays, and the dragon says to press Enter or Esc first.
 - The dragon won't look at a list that doesn't balance, and that costs nothing. One that balances but is wrong loses the case.
 - Once a case is over, a wrong correction stays beside its entry, as in "630 → 360 ✗". With four rooms, a four-digit amount has no space before its ✗, so that both fit.
 - A case that's lost or given up shows its answer, and its level is dealt again with new numbers. After the seventh is won, a new game begins with no stars.

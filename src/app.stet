@@ -138,15 +138,21 @@ pub fn App.case_stars(self) -> Size {
 }
 
 pub fn App.present(edit self) {
+  require @inquiry.stage is :open
+
   // A line that's typed but not entered is never lost, and no list is judged without it.
   claim @draft == old @draft
   claim @draft.is_empty() or identical(@inquiry, old @inquiry)
 
-  claim (@inquiry.stage is :won) == is_list_right(old @inquiry)
+  claim (@inquiry.stage is :won) == (@draft.is_empty() and is_list_right(old @inquiry))
   claim @inquiry.list == old @inquiry.list and @inquiry.recounted == old @inquiry.recounted
   claim @stars == old @stars + if @inquiry.stage is :won { (old self).case_stars() } else { 0 }
 
-  @draft = Draft.new()
+  if not @draft.is_empty() {
+    @remark = speech.unfinished_line
+    return
+  }
+
   @inquiry.present()
   if @inquiry.stage is :won { @stars += @case_stars() }
   @remark = match @inquiry.stage {

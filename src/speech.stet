@@ -82,6 +82,8 @@ pub fn ruled_out(chest: Size, held: Coins) -> Text {
 
 pub const impossible_amount = "No slip of the pen could hide an amount like that."
 
+pub const unfinished_line = "You're still writing. Press Enter or Esc first, and then show me."
+
 pub const unbalanced =
   "Don't wave that at me, it doesn't even add up. Every gap has to be 0 before I'll look."
 
