@@ -26,7 +26,9 @@ fn gap_runs(gap: Int) -> List<Run> {
 // What goes beside an entry: the player's correction, or what a recount or a hint found.
 fn annotation(inquiry: Inquiry, chest: Size) -> Run {
   // An amount that counts in the sums in place of the entry is always written out.
-  claim if inquiry.is_corrected(chest) { result.text.starts_with(" → {inquiry.list[chest]}") }
+  claim if inquiry.list[chest] != inquiry.ledger().entries[chest] {
+    result.text.starts_with(" → {inquiry.list[chest]}")
+  }
 
   current = inquiry.list[chest]
   correction = if inquiry.is_corrected(chest) { " → {current}" } else { "" }
