@@ -12,6 +12,9 @@ None.
 6. Every amount that counts in a room's sum is on the board, during a case and after it.
 7. My list never has a correction that a recount has disproved.
 8. Being reminded of what a recount found never costs a star, and tells me nothing new.
+9. However I stop or leave a case, I come back to it as it stood. No recount, hint or try is ever given back.
+10. A case's best stars never fall, and luck never earns more than one.
+11. A case that's read from a book keeps every rule above, or the book is refused.
 
 ## Other rules
 - A chest can "still explain the difference" if it's wrong in some hoard that fits all that the player has been told: the total, the room tallies, the number of mistakes and the recounts. So a hint may dismiss an entry that fits the overall gap alone, if a tally rules it out.
@@ -29,9 +32,17 @@ None.
 - While a line is typed but not entered, `s` doesn't show the list. The line stays, and the dragon says to press Enter or Esc first.
 - The dragon won't look at a list that doesn't balance, and that costs nothing. One that balances but is wrong loses the case.
 - Once a case is over, a wrong correction stays beside its entry, as in "630 → 360 ✗". With four rooms, a four-digit amount has no space before its ✗, so that both fit.
-- A case that's lost or given up shows its answer, and its level is dealt again with new numbers. After the seventh is won, a new game begins with no stars.
+- A case that's lost or given up shows its answer, and its level is dealt again with new numbers.
 - While a recount has exposed a mistake that isn't put right, `h` only reminds the player of it: the chest, what it holds and what to type. With several, it takes the lowest number. A reminder clears no chest, and isn't counted as a hint.
 - Otherwise, hints first ask for a corrected chest back, if the clerk must have had it right. Then they clear the innocent chests of one room that's off, then name a safe recount, and then a mistake. If no recount is sure to be enough, a hint says so, and lists every chest that could be wrong. Hearing a hint again is free.
 - In cases 6 and 7, typing a chest's number shows, for free, what its entry could stand for.
 - A paste is ignored.
-- Giving up and quitting ask first, but Ctrl-C doesn't, and nor does q in a window that's too small. Nothing is saved.
+- Giving up and quitting ask first, but Ctrl-C doesn't, and nor does q in a window that's too small.
+- The preview of a recounted chest that the list has right says so, both before and after `=` is typed.
+- Only recounts rule explanations out, so hints and corrections never make a win less lucky. A lucky win of the seventh case gets the dragon's words on guessing, in place of his farewell.
+- On the book's page, the open case that I'm on counts as a waiting list. Its number goes back to it, with my typed line. If that case is over, its number deals a new list. Going to any other case drops the typed line.
+- A case that's over doesn't wait: once I leave it, only its verdict and stars are kept.
+- A locked case is refused on the book's page, and the dragon's last words stay. `q` there asks whether to quit.
+- A book is damaged if it's empty, cut short, added to or changed in any byte. A save that was cut off by a kill or a power cut isn't damage: the game comes back from just before or just after that move, whose result I hadn't seen. So it does if the disk itself breaks partway through a save.
+- A book is in use under any of its names, links included. If it's removed or replaced during play, the next save fails.
+- With `--case` or `--seed`, anything that's at the book's name is refused with exit 2, even if it's damaged or in use. The book's folder is never made for me.
