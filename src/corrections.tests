@@ -61,3 +61,13 @@ test "the longest wrong correction and its cross fit in one of four rooms" {
   scene = read_scene(screen)
   expect scene.room_names[2] == "Lava Shelf" and scene.sums[2] == "12306"
 }
+
+test "the preview invites a correction of a recounted chest only while the list has it wrong" {
+  var player = Player(1, seed: 3)
+  expect player.press("2\r2").contains(" > 2_   Chest 2 holds 630, and the list has it right.")
+  expect player.press("=").contains(" > 2=_   Chest 2 holds 630, and the list has it right.")
+  expect player.press("\x1b1\r1").contains("Chest 1 holds 270. Type = and a value to correct it.")
+  expect player.press("=").contains("Type its true value.")
+  expect player.press("270\r1").contains(" > 1_   Chest 1 holds 270, and the list has it right.")
+  expect player.press("=").contains("has chest 1 right. Enter would restore the clerk's entry.")
+}

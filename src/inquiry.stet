@@ -314,6 +314,9 @@ pub fn Inquiry.is_corrected(self, chest: Size) -> Bool {
   @list[chest] != @mystery.ledger.entries[chest]
 }
 
+// A recount has found just what the list now says.
+pub fn Inquiry.is_confirmed(self, chest: Size) -> Bool { @known_contents(chest) == @list[chest] }
+
 // The list agrees with the dragon's total, and with each tally that can be read.
 pub fn Inquiry.is_balanced(self) -> Bool {
   ledger = @mystery.ledger

@@ -155,6 +155,10 @@ fn prompt(edit app: App) {
 fn preview(app: App) -> Text {
   command = app.command() else return "7 Enter recounts chest 7.  7=145 Enter corrects it to 145."
   match command {
+    :restore(chest) if app.inquiry.is_confirmed(chest) and app.inquiry.is_corrected(chest) =>
+      "The list has chest {chest + 1} right. Enter would restore the clerk's entry."
+    :recount(chest) | :restore(chest) if app.inquiry.is_confirmed(chest) =>
+      "Chest {chest + 1} holds {app.inquiry.list[chest]}, and the list has it right."
     :recount(chest) if app.inquiry.known_contents(chest) is some(coins) =>
       "Chest {chest + 1} holds {coins}. Type = and a value to correct it."
     :recount(chest) if app.inquiry.recounts_left() == 0 =>

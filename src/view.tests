@@ -70,7 +70,7 @@ test "the prompt says what Enter will do, and to which chest" {
   expect player.press("=").contains("Enter alone restores chest 12.")
   expect player.press("145").contains(" > 12=145_   Enter corrects chest 12 to 145.")
   coins = number_near(player.press("\r3\r"), "holds", 1)
-  expect player.press("3").contains("Chest 3 holds {coins}. Type =")
+  expect player.press("3").contains("Chest 3 holds {coins}, and the list has it right.")
   expect player.press("\x7f4\r5")
     .contains("No recounts are left. Type = and a value to correct chest 5.")
 }
