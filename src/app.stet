@@ -3,7 +3,8 @@ import random { Rng }
 import ./deal { deal }
 import ./draft { Command, Draft }
 import ./inquiry {
-  Inquiry, can_be_settled, has_exposed_mistake, is_list_right, list_after_recount, may_list,
+  Inquiry, can_be_settled, has_exposed_mistake, has_one_explanation, is_list_right,
+  list_after_recount, may_list,
 }
 import ./levels { Level, levels }
 import ./slips { Coins }
@@ -129,12 +130,17 @@ table stars_after(hint_count: Size) -> Size {
   else  => 1
 }
 
-// What winning this case is worth, after the hints that have been taken.
+// What winning this case is worth, after the recounts and hints that have been taken.
 pub fn App.case_stars(self) -> Size {
-  // A case is worth three stars, and the first and third hints each cost one.
-  claim result == 3 - [1, 3].count(costly => costly <= @inquiry.hints.size)
+  // A case is worth three stars, and the first and third hints each cost one. Luck earns one.
+  claim result
+    == if has_one_explanation(@inquiry) {
+      3 - [1, 3].count(costly => costly <= @inquiry.hints.size)
+    } else {
+      1
+    }
 
-  stars_after(@inquiry.hints.size)
+  if @inquiry.takes_luck() { 1 } else { stars_after(@inquiry.hints.size) }
 }
 
 pub fn App.present(edit self) {
@@ -157,6 +163,7 @@ pub fn App.present(edit self) {
   if @inquiry.stage is :won { @stars += @case_stars() }
   @remark = match @inquiry.stage {
     :open => speech.unbalanced
+    :won if @inquiry.takes_luck() => speech.guessed(@inquiry.undecided_chests())
     :won if @is_finished() => speech.last_case_won
     :won => speech.appeased
     :lost => speech.deceived

@@ -247,10 +247,17 @@ fn Auditor.follow_hints(edit self) -> List<Advice> {
   heard
 }
 
+// Has chests recounted until just one theory is left, with no help from the hints.
+fn Auditor.settle(edit self) {
+  while sure_recounts(@theories, @recounts_left()).first() is some(number) { @recount(number) }
+}
+
 // Shows the list, checks the verdict and the stars, and returns whether the case was won.
 fn Auditor.show_list(edit self) -> Bool {
   screen = @player.press("s")
+  is_guess = @theories.size > 1
   stars = match @hints_heard.size {
+    _ if is_guess => "★☆☆"
     0 => "★★★"
     1 | 2 => "★★☆"
     else => "★☆☆"
@@ -259,6 +266,10 @@ fn Auditor.show_list(edit self) -> Bool {
   is_won = @is_list_right()
   expect screen.contains("The list is right. {stars}") == is_won
   expect number_near(screen, "★", 1) == if is_won { stars.count("★") } else { 0 }
+
+  remark = read_scene(screen).remark
+  expect remark.contains("you guessed") == (is_won and is_guess)
+  if is_won { expect chests_named(remark) == chests_in_doubt(@theories) }
 
   lines = @opening.lines
   is_balanced = @error_in(lines) == 0
@@ -402,6 +413,7 @@ test "the first and third hints each cost a star" {
   var auditor = Auditor(5, 1)
   hint_count = each(0..=5)
   for _ in 0..hint_count { _ = auditor.follow_hint() }
+  auditor.settle()
   for mistake in 0..auditor.truth.size { auditor.make(:mend(u8(mistake))) }
   expect auditor.show_list() and auditor.player.app.stars == [3, 2, 2, 1, 1, 1][hint_count]
 }
@@ -409,6 +421,7 @@ test "the first and third hints each cost a star" {
 test "hearing a hint again is free" {
   var auditor = Auditor(1, 1)
   for _ in 0..5 { _ = auditor.take_hint() }
+  auditor.settle()
   auditor.make(:mend(0))
   expect auditor.show_list() and auditor.player.app.stars == 2
 }

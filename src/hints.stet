@@ -83,7 +83,7 @@ pub fn next_hint(inquiry: Inquiry) -> Hint {
 }
 
 // The chests that the explanations disagree about.
-fn chests_in_doubt(inquiry: Inquiry, hoards: [Hoard]) -> List<Size> {
+pub fn chests_in_doubt(inquiry: Inquiry, hoards: [Hoard]) -> List<Size> {
   proved require every hoard: Hoard { hoards.has(hoard) == still_explains(inquiry, hoard) }
   claim every chest: Size { result.has(chest) == is_undecided(inquiry, chest) }
 

@@ -1,10 +1,12 @@
 // A case as it's being played: the recounts, the corrections and the verdict. The truth is private
 // to this module, so the screen can show only what the player has earned.
-import ./hints { Hint, is_warranted, next_hint }
+import ./hints { Hint, chests_in_doubt, is_warranted, next_hint }
 import ./ledger { Hoard, Ledger, Room, explains, held_in, scorched_gap_is_in_the_burnt_rooms }
 import ./mystery { Chest, Mystery, only_its_own_slip_fits, planted_effect, slips_add_up }
 import ./slips { Coins }
-import ./strategy { fewer_hoards_are_settled, is_settled_within, is_worth_recounting, left_after }
+import ./strategy {
+  fewer_hoards_are_settled, is_settled, is_settled_within, is_worth_recounting, left_after,
+}
 
 pub type Stage = open | won | lost
 
@@ -207,6 +209,20 @@ pub fn Inquiry.explanations(self) -> List<Hoard> {
   @mystery.explanations.filter(
     hoard => @recounted.all(chest => hoard.get(chest) == @mystery.truth.get(chest))
   )
+}
+
+// More than one explanation still fits, so it would take luck to win now.
+pub fn Inquiry.takes_luck(self) -> Bool {
+  claim result == not has_one_explanation(self)
+
+  not is_settled(@explanations())
+}
+
+// The chests that the explanations still disagree about.
+pub fn Inquiry.undecided_chests(self) -> List<Size> {
+  claim every chest: Size { result.has(chest) == is_undecided(self, chest) }
+
+  chests_in_doubt(self, @explanations())
 }
 
 // Every chest and its slip, once the case is over.

@@ -3,6 +3,7 @@
 import extra/term_ui as ui
 import extra/tui { Frame }
 import ./app { App, CaseNumber }
+import ./strategy { safe_recount }
 import ./view { show }
 
 pub data Player { app: App, session: ui.Session }
@@ -19,4 +20,27 @@ pub fn Player.press(edit self, keys: Str) -> Text {
 
 pub fn Player.frame(edit self) -> Frame {
   @session.render((edit provider) => with ui.View = edit provider { show(edit @app) })
+}
+
+// Gives up in a copy of the game, and returns the keys that type the answer that it shows.
+pub fn Player.answer(self) -> Text {
+  var inquiry = copy @app.inquiry, keys = ""
+  inquiry.give_up()
+  for at, chest in inquiry.solution() else panic("the case is over") {
+    if chest.slip is not none { keys.add("{at + 1}={chest.coins}\r") }
+  }
+
+  keys
+}
+
+// The keys that settle the case by recounts, and then type its answer.
+pub fn Player.sure_answer(self) -> Text {
+  var inquiry = copy @app.inquiry, keys = ""
+  while safe_recount(inquiry.explanations(), inquiry.list.size, inquiry.recounts_left())
+      is some(chest) {
+    _ = inquiry.recount(chest)
+    keys.add("{chest + 1}\r")
+  }
+
+  keys + @answer()
 }

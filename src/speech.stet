@@ -80,6 +80,10 @@ pub fn ruled_out(chest: Size, held: Coins) -> Text {
   "I counted chest {chest + 1} myself, and it holds {held}. I won't write that down."
 }
 
+pub fn guessed(in_doubt: [Size]) -> Text {
+  "Right, but you guessed! You couldn't be sure of {listed(in_doubt)}. Luck earns one star."
+}
+
 pub const impossible_amount = "No slip of the pen could hide an amount like that."
 
 pub const unfinished_line = "You're still writing. Press Enter or Esc first, and then show me."

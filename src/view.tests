@@ -90,7 +90,7 @@ test "s waits for a line that's typed but not entered" {
   expect screen.contains(" > 1=270_") and player.app.inquiry.stage is :open
   expect read_scene(screen).sums[0] == "1968"
   expect read_scene(screen).remark.contains("Press Enter or Esc first")
-  expect player.press("\rs").contains("The list is right. ★★★")
+  expect player.press("\rs").contains("The list is right. ★☆☆")
 }
 
 test "no key that doesn't edit or enter the line loses it, or ends the case behind it" {
@@ -122,24 +122,13 @@ test "each key that has two codes does the same by either, whatever is on the sc
   expect one.press("{typed}{usual}") == two.press("{typed}{other}")
 }
 
-// Gives up in a copy of the game, and returns the keys that type the answer that it shows.
-fn Player.answer(self) -> Text {
-  var inquiry = copy @app.inquiry, keys = ""
-  inquiry.give_up()
-  for at, chest in inquiry.solution() else panic("the case is over") {
-    if chest.slip is not none { keys.add("{at + 1}={chest.coins}\r") }
-  }
-
-  keys
-}
-
 test "the right answers lead through all seven cases, and then a new game begins" {
   var player = Player(1)
   for number in 1..=7 {
     opening = player.press("")
     expect opening.contains("Case {number} of 7")
     expect read_scene(opening).remark.ends_with(levels[number - 1].briefing)
-    screen = player.press("{player.answer()}s")
+    screen = player.press("{player.sure_answer()}s")
     expect screen.contains("The list is right.") and not screen.contains("…")
     expect screen.contains("Royal Auditor") == (number == 7)
     expect screen.contains("You finish with 21 stars.") == (number == 7)
@@ -165,12 +154,12 @@ test "a wrong list that balances loses, and the level is dealt again" {
 
 test "a case that's given up keeps the earlier stars, and its new deal starts afresh" {
   var player = Player(1)
-  _ = player.press("{player.answer()}sn")
+  _ = player.press("{player.sure_answer()}sn")
   screen = player.press("hhh1\r2=5\r3gyn")
   expect screen.contains("Case 2 of 7") and screen.contains("★ 3")
   expect screen.contains("● 1 recount left") and screen.contains(" > _")
   expect read_scene(screen).lines.all(line => line.mark.is_empty())
-  expect player.press("{player.answer()}s").contains("★ 6")
+  expect player.press("{player.sure_answer()}s").contains("★ 6")
 }
 
 test "giving up and quitting both ask first" {
@@ -211,7 +200,7 @@ test "a hint marks the chests that it dismisses, and costs a star" {
   screen = player.press("h")
   expect screen.contains("Forget #") and screen.count("cleared") == 2
   expect not screen.contains("540 cleared") and not screen.contains("300 cleared")
-  expect player.press("{player.answer()}s").contains("★★☆") and player.app.stars == 2
+  expect player.press("{player.sure_answer()}s").contains("★★☆") and player.app.stars == 2
 }
 
 test "h only repeats what a recount found until it's put right, and that's free" {
