@@ -1,5 +1,6 @@
 // The state of a whole game. This module knows nothing about the screen.
 import random { Rng }
+import ./casebook { CaseNumber, Casebook, Stars, adds_loss, adds_win, keeps_scores, max_stars }
 import ./deal { deal }
 import ./draft { Command, Draft }
 import ./inquiry {
@@ -10,8 +11,6 @@ import ./levels { Level, levels }
 import ./slips { Coins }
 import ./speech
 
-pub type CaseNumber = Int where 1 <= it <= levels.size, "has to be from 1 to 7"
-
 // A key that would throw work away has to be confirmed.
 pub type Question = give_up | quit
 
@@ -21,12 +20,12 @@ pub type App {
   pub readonly inquiry: Inquiry,
   // What the dragon said last.
   pub readonly remark: Text,
-  // The stars of the cases that have been won in this game.
-  pub readonly stars: Size = 0,
+  pub readonly book: Casebook,
   pub draft: Draft = Draft.new(),
   pub question: Question? = none,
   pub shows_rules: Bool = false,
 }
+  claim every method { keeps_scores(old @book, @book) }
 
 // The case is untouched, has all of its level's recounts, and can be settled with them.
 pub spec fn has_fresh_case(app: App) -> Bool {
@@ -38,13 +37,15 @@ pub spec fn has_fresh_case(app: App) -> Bool {
 }
 
 pub fn App.new(seed: Int, case_number: CaseNumber) -> App {
-  claim result.case_number == case_number and result.stars == 0 and has_fresh_case(result)
+  claim result.case_number == case_number
+    and result.book.total_stars() == 0
+    and has_fresh_case(result)
 
   var rng = random.new(seed)
   level = levels[case_number - 1]
   inquiry = Inquiry.new(deal(level, edit rng))
   remark = speech.opening(level, inquiry.ledger())
-  App { rng, case_number, inquiry, remark }
+  App { rng, case_number, inquiry, remark, book: Casebook.new() }
 }
 
 pub fn App.level(self) -> read Level { levels[@case_number - 1] }
@@ -122,16 +123,14 @@ pub fn App.take_hint(edit self) {
   @remark = speech.hint(@inquiry.take_hint())
 }
 
-pub const max_stars = 3
-
-table stars_after(hint_count: Size) -> Size {
+table stars_after(hint_count: Size) -> Stars {
   0     => max_stars
   1..=2 => 2
   else  => 1
 }
 
 // What winning this case is worth, after the recounts and hints that have been taken.
-pub fn App.case_stars(self) -> Size {
+pub fn App.case_stars(self) -> Stars {
   // A case is worth three stars, and the first and third hints each cost one. Luck earns one.
   claim result
     == if has_one_explanation(@inquiry) {
@@ -152,7 +151,13 @@ pub fn App.present(edit self) {
 
   claim (@inquiry.stage is :won) == (@draft.is_empty() and is_list_right(old @inquiry))
   claim @inquiry.list == old @inquiry.list and @inquiry.recounted == old @inquiry.recounted
-  claim @stars == old @stars + if @inquiry.stage is :won { (old self).case_stars() } else { 0 }
+
+  // Each verdict counts once.
+  claim match @inquiry.stage {
+    :open => @book.scores == old @book.scores
+    :won => adds_win(old @book, @book, @case_number, (old self).case_stars())
+    :lost => adds_loss(old @book, @book, @case_number)
+  }
 
   if not @draft.is_empty() {
     @remark = speech.unfinished_line
@@ -160,7 +165,8 @@ pub fn App.present(edit self) {
   }
 
   @inquiry.present()
-  if @inquiry.stage is :won { @stars += @case_stars() }
+  if @inquiry.stage is :won { @book.record_win(@case_number, @case_stars()) }
+  if @inquiry.stage is :lost { @book.record_loss(@case_number) }
   @remark = match @inquiry.stage {
     :open => speech.unbalanced
     :won if @inquiry.takes_luck() => speech.guessed(@inquiry.undecided_chests())
@@ -171,8 +177,11 @@ pub fn App.present(edit self) {
 }
 
 pub fn App.give_up(edit self) {
+  claim adds_loss(old @book, @book, @case_number)
+
   @draft = Draft.new()
   @inquiry.give_up()
+  @book.record_loss(@case_number)
   @remark = speech.abandoned
 }
 
@@ -183,7 +192,6 @@ pub fn App.next_case(edit self) {
   require @inquiry.stage is not :open
   claim has_fresh_case(self)
 
-  if @is_finished() { @stars = 0 }
   if @inquiry.stage is :won { @case_number = @case_number % levels.size + 1 }
   @inquiry = Inquiry.new(deal(levels[@case_number - 1], edit @rng))
   @remark = speech.opening(@level(), @inquiry.ledger())

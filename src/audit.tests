@@ -1,6 +1,6 @@
 // An auditor who knows the answer plays carelessly, keeps books of his own, and checks the screen
 // against them after every move. Like the detective, he learns all that he knows from the screen.
-import ./app { CaseNumber }
+import ./casebook { CaseNumber }
 import ./detective {
   Line, Scene, Theory, chests_in_doubt, number_near, other_readings, read_scene, sure_recounts,
 }
@@ -415,7 +415,8 @@ test "the first and third hints each cost a star" {
   for _ in 0..hint_count { _ = auditor.follow_hint() }
   auditor.settle()
   for mistake in 0..auditor.truth.size { auditor.make(:mend(u8(mistake))) }
-  expect auditor.show_list() and auditor.player.app.stars == [3, 2, 2, 1, 1, 1][hint_count]
+  expect auditor.show_list()
+    and auditor.player.app.book.total_stars() == [3, 2, 2, 1, 1, 1][hint_count]
 }
 
 test "hearing a hint again is free" {
@@ -423,7 +424,7 @@ test "hearing a hint again is free" {
   for _ in 0..5 { _ = auditor.take_hint() }
   auditor.settle()
   auditor.make(:mend(0))
-  expect auditor.show_list() and auditor.player.app.stars == 2
+  expect auditor.show_list() and auditor.player.app.book.total_stars() == 2
 }
 
 test "the lens shows all that an entry could stand for, and nothing else" {

@@ -6,7 +6,8 @@ import io
 import screen_io { ScreenIo }
 import terminal
 import extra/term_ui as ui
-import ./app { App, CaseNumber }
+import ./app { App }
+import ./casebook { CaseNumber }
 import ./view
 
 // The Dragon's Miscount: find the clerk's copying mistakes before the dragon smolders.

@@ -2,7 +2,8 @@
 // terminal.
 import extra/term_ui as ui
 import extra/tui { Frame }
-import ./app { App, CaseNumber }
+import ./app { App }
+import ./casebook { CaseNumber }
 import ./strategy { safe_recount }
 import ./view { show }
 

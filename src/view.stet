@@ -1,8 +1,9 @@
 // What the screen shows, and what each key does.
 import extra/term_ui as ui
 import extra/tui { Style }
-import ./app { App, Question, max_stars }
+import ./app { App, Question }
 import ./board
+import ./casebook { max_stars }
 import ./draft { Draft }
 import ./dragon
 import ./guide
@@ -86,7 +87,7 @@ fn closed_case(edit app: App) {
   if is_won {
     stars = "★".repeat(app.case_stars()) + "☆".repeat(max_stars - app.case_stars())
     ending = if app.is_finished() {
-      "  You finish with {app.stars.with_noun("star", "stars")}."
+      "  You finish with {app.book.total_stars().with_noun("star", "stars")}."
     } else {
       ""
     }
@@ -129,7 +130,7 @@ fn title_bar(app: App) {
   ui.row(padding: (1, 0), style: Style { color: :yellow, bold: true, reverse: true }, () => {
     ui.label("THE DRAGON'S MISCOUNT   Case {app.case_number} of {levels.size}: {app.level().title}")
     ui.spacer()
-    ui.label("★ {app.stars}")
+    ui.label("★ {app.book.total_stars()}")
   })
 }
 

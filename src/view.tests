@@ -1,4 +1,4 @@
-import ./app { CaseNumber }
+import ./casebook { CaseNumber }
 import ./detective { number_near, read_scene, sure_recounts }
 import ./palette
 import ./player { Player }
@@ -135,7 +135,7 @@ test "the right answers lead through all seven cases, and then a new game begins
     _ = player.press("n")
   }
 
-  expect player.press("").contains("Case 1 of 7") and player.app.stars == 0
+  expect player.press("").contains("Case 1 of 7") and player.app.book.total_stars() == 21
 }
 
 test "a wrong list that balances loses, and the level is dealt again" {
@@ -200,7 +200,8 @@ test "a hint marks the chests that it dismisses, and costs a star" {
   screen = player.press("h")
   expect screen.contains("Forget #") and screen.count("cleared") == 2
   expect not screen.contains("540 cleared") and not screen.contains("300 cleared")
-  expect player.press("{player.sure_answer()}s").contains("★★☆") and player.app.stars == 2
+  expect player.press("{player.sure_answer()}s").contains("★★☆")
+    and player.app.book.total_stars() == 2
 }
 
 test "h only repeats what a recount found until it's put right, and that's free" {
