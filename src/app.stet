@@ -14,6 +14,8 @@ import ./speech
 // A key that would throw work away has to be confirmed.
 pub type Question = give_up | quit
 
+pub type Page = case | rules | book
+
 pub type App {
   rng: Rng,
   pub readonly case_number: CaseNumber,
@@ -23,7 +25,7 @@ pub type App {
   pub readonly book: Casebook,
   pub draft: Draft = Draft.new(),
   pub question: Question? = none,
-  pub shows_rules: Bool = false,
+  pub page: Page = :case,
 }
   claim every method { keeps_scores(old @book, @book) }
 
@@ -45,10 +47,14 @@ pub fn App.new(seed: Int, case_number: CaseNumber) -> App {
   level = levels[case_number - 1]
   inquiry = Inquiry.new(deal(level, edit rng))
   remark = speech.opening(level, inquiry.ledger())
-  App { rng, case_number, inquiry, remark, book: Casebook.new() }
+  App { rng, case_number, inquiry, remark, book: Casebook.new(case_number) }
 }
 
 pub fn App.level(self) -> read Level { levels[@case_number - 1] }
+
+pub fn App.has_list_waiting(self, number: CaseNumber) -> Bool {
+  number == @case_number and @inquiry.stage is :open
+}
 
 // The line as it's read, before anything that's known of its chest is taken into account.
 fn App.typed(self) -> Command? { @draft.command(@inquiry.list.size) }
@@ -187,12 +193,17 @@ pub fn App.give_up(edit self) {
 
 pub fn App.is_finished(self) -> Bool { @inquiry.stage is :won and @case_number == levels.size }
 
-// A case that was lost is dealt again, with new numbers. After the last, the game begins again.
+// A case that was lost is dealt again, with new numbers. Once the last is won, the book opens.
 pub fn App.next_case(edit self) {
   require @inquiry.stage is not :open
-  claim has_fresh_case(self)
+  claim (old self).is_finished() or has_fresh_case(self)
 
-  if @inquiry.stage is :won { @case_number = @case_number % levels.size + 1 }
+  if @is_finished() {
+    @page = :book
+    return
+  }
+
+  if @inquiry.stage is :won { @case_number += 1 }
   @inquiry = Inquiry.new(deal(levels[@case_number - 1], edit @rng))
   @remark = speech.opening(@level(), @inquiry.ledger())
 }

@@ -11,6 +11,8 @@ pub type Stars = Int where 0 <= it <= max_stars
 pub data Score { best: Stars = 0, wins: Size = 0, losses: Size = 0 } where (best > 0) == (wins > 0)
 
 pub type Casebook {
+  // The case that the book began at. It's unlocked without a win, as are those before it.
+  first_case: CaseNumber,
   // Case 1 comes first.
   pub readonly scores: List<Score>,
 }
@@ -47,9 +49,17 @@ pub spec fn adds_loss(was: Casebook, now: Casebook, number: CaseNumber) -> Bool 
     and after.losses == before.losses + 1
 }
 
-pub fn Casebook.new() -> Casebook { Casebook { scores: List.filled(levels.size, Score {}) } }
+pub fn Casebook.new(first_case: CaseNumber) -> Casebook {
+  claim every number: CaseNumber { result.is_unlocked(number) == (number <= first_case) }
+
+  Casebook { first_case, scores: List.filled(levels.size, Score {}) }
+}
 
 pub fn Casebook.score(self, number: CaseNumber) -> Score { @scores[number - 1] }
+
+pub fn Casebook.is_unlocked(self, number: CaseNumber) -> Bool {
+  number <= @first_case or @score(number - 1).wins > 0
+}
 
 pub fn Casebook.total_stars(self) -> Int {
   claim result == @scores.sum(score => score.best) and 0 <= result <= 21
@@ -60,6 +70,9 @@ pub fn Casebook.total_stars(self) -> Int {
 pub fn Casebook.record_win(edit self, number: CaseNumber, stars: Stars) {
   require stars > 0
   claim adds_win(old self, self, number, stars)
+  claim every other: CaseNumber {
+    @is_unlocked(other) == ((old self).is_unlocked(other) or other == number + 1)
+  }
 
   edit score = @scores[number - 1]
   score = Score { ..score, best: max(score.best, stars), wins: score.wins + 1 }
@@ -67,6 +80,7 @@ pub fn Casebook.record_win(edit self, number: CaseNumber, stars: Stars) {
 
 pub fn Casebook.record_loss(edit self, number: CaseNumber) {
   claim adds_loss(old self, self, number)
+  claim every other: CaseNumber { @is_unlocked(other) == (old self).is_unlocked(other) }
 
   @scores[number - 1].losses += 1
 }

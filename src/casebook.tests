@@ -12,7 +12,7 @@ test "each verdict counts once, and giving up is a loss" {
 }
 
 test "the total has only the best of each case's wins" {
-  var book = Casebook.new()
+  var book = Casebook.new(1)
   book.record_win(7, 1)
   for stars in [2, 3, 1] { book.record_win(1, stars) }
   expect book.score(1) == Score { best: 3, wins: 3 } and book.total_stars() == 4

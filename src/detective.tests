@@ -155,3 +155,10 @@ pub fn sure_recounts(theories: [Theory], recounts: Int) -> List<Int> {
     left.size == 1 or not sure_recounts(left, recounts - 1).is_empty()
   }))
 }
+
+// What the book's page says of this case after its number, with single spaces between the words.
+pub fn book_line(screen: Str, number: Int) -> Text {
+  rows = screen.lines().map(row => row.replace(">", "").words().list().join(" "))
+  row = rows.first_where(row => row.starts_with("{number} ")) else panic("no book in {screen}")
+  row[2..]
+}

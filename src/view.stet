@@ -3,7 +3,7 @@ import extra/term_ui as ui
 import extra/tui { Style }
 import ./app { App, Question }
 import ./board
-import ./casebook { max_stars }
+import ./book_page { star_marks }
 import ./draft { Draft }
 import ./dragon
 import ./guide
@@ -34,7 +34,12 @@ pub fn show(edit app: App) {
 
 fn game(edit app: App) {
   title_bar(app)
-  if app.shows_rules { rules_page(edit app) } else { case_page(edit app) }
+  match app.page {
+    :case => case_page(edit app)
+    :rules => rules_page(edit app)
+    :book => casebook_page(edit app)
+  }
+
   ui.row(padding: (1, 0), () => ui.key_help())
 }
 
@@ -42,8 +47,21 @@ fn rules_page(edit app: App) {
   ui.label("")
   guide.show_rules()
   ui.spacer()
-  if ui.is_pressed(:escape, help: "back to the case") { app.shows_rules = false }
-  if ui.is_pressed(:char('?')) or ui.is_pressed(:char('q')) { app.shows_rules = false }
+  if ui.is_pressed(:escape, help: "back to the case") { app.page = :case }
+  if ui.is_pressed(:char('?')) or ui.is_pressed(:char('q')) { app.page = :case }
+}
+
+fn casebook_page(edit app: App) {
+  book_page.show(app)
+  ui.spacer()
+
+  if app.question is some(question) {
+    confirm(edit app, question)
+  } else {
+    if ui.is_pressed(:escape, help: "back to the case") { app.page = :case }
+    if ui.is_pressed(:char('b')) { app.page = :case }
+    if ui.is_pressed(:char('q'), help: "quit") { app.question = :quit }
+  }
 }
 
 fn case_page(edit app: App) {
@@ -57,7 +75,8 @@ fn case_page(edit app: App) {
     confirm(edit app, question)
   } else {
     if app.inquiry.stage is :open { open_case(edit app) } else { closed_case(edit app) }
-    if ui.is_pressed(:char('?'), help: "rules") { app.shows_rules = true }
+    if ui.is_pressed(:char('b'), help: "book") { app.page = :book }
+    if ui.is_pressed(:char('?'), help: "rules") { app.page = :rules }
     if ui.is_pressed(:char('q'), help: "quit") { app.question = :quit }
   }
 }
@@ -85,20 +104,19 @@ fn open_case(edit app: App) {
 fn closed_case(edit app: App) {
   is_won = app.inquiry.stage is :won
   if is_won {
-    stars = "★".repeat(app.case_stars()) + "☆".repeat(max_stars - app.case_stars())
     ending = if app.is_finished() {
       "  You finish with {app.book.total_stars().with_noun("star", "stars")}."
     } else {
       ""
     }
 
-    ui.label(" The list is right. {stars}{ending}", style: good)
+    ui.label(" The list is right. {star_marks(app.case_stars())}{ending}", style: good)
   } else {
     ui.label(" The dragon smolders.", style: bad)
   }
 
   help = if app.is_finished() {
-    "new game"
+    "choose a case"
   } else if is_won {
     "next case"
   } else {

@@ -102,8 +102,8 @@ test "no key that doesn't edit or enter the line loses it, or ends the case behi
   _ = player.press(line)
   var others = List
     .filled_by(95, at => "{Char(u8(' ' + at))}")
-    .filter(key => not "0123456789= ?gq".contains(key))
-  others.extend(["\t", "??", "?q", "?\x1b", "gn", "g\x1b", "qn", "q\x1b"])
+    .filter(key => not "0123456789= ?bgq".contains(key))
+  others.extend(["\t", "??", "?q", "?\x1b", "gn", "g\x1b", "qn", "q\x1b", "bb", "b\x1b", "bqnb"])
   for keys in others {
     expect player.press(keys).contains(" > {line}_") and player.app.inquiry.stage is :open
   }
@@ -122,7 +122,7 @@ test "each key that has two codes does the same by either, whatever is on the sc
   expect one.press("{typed}{usual}") == two.press("{typed}{other}")
 }
 
-test "the right answers lead through all seven cases, and then a new game begins" {
+test "the right answers lead through all seven cases, and then the book opens" {
   var player = Player(1)
   for number in 1..=7 {
     opening = player.press("")
@@ -135,7 +135,7 @@ test "the right answers lead through all seven cases, and then a new game begins
     _ = player.press("n")
   }
 
-  expect player.press("").contains("Case 1 of 7") and player.app.book.total_stars() == 21
+  expect player.press("").contains("Your casebook") and player.press("").contains("★ 21")
 }
 
 test "a wrong list that balances loses, and the level is dealt again" {
@@ -272,7 +272,7 @@ test "no keys break the game, or push anything off the screen" (
   steps: List<Step>,
 ) {
   var player = Player(case_number, seed: seed)
-  keys = "0159= \r\x7f\x1bshgny?".char_list()
+  keys = "0159= \r\x7f\x1bshgnyb?".char_list()
   for step in steps.first_items(25) {
     screen = player.press(match step {
       :key(choice) => "{keys[choice % keys.size]}"
