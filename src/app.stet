@@ -14,7 +14,11 @@ import ./speech
 // A key that would throw work away has to be confirmed.
 pub type Question = give_up | quit
 
-pub type Page = case | rules | book
+// `refused` is the locked case that has just been asked for, if any.
+pub type Page = case | rules | book(refused: CaseNumber?)
+
+// An open case, as it stands.
+data Waiting { inquiry: Inquiry, remark: Text }
 
 pub type App {
   rng: Rng,
@@ -23,11 +27,31 @@ pub type App {
   // What the dragon said last.
   pub readonly remark: Text,
   pub readonly book: Casebook,
+  // The open cases that the player has left.
+  waiting: Map<CaseNumber, Waiting> = Map(),
   pub draft: Draft = Draft.new(),
   pub question: Question? = none,
   pub page: Page = :case,
 }
+  claim @book.is_unlocked(@case_number)
+  claim if @inquiry.stage is :won { @book.score(@case_number).wins > 0 }
+  claim every number, left in @waiting { number != @case_number and left.inquiry.stage is :open }
   claim every method { keeps_scores(old @book, @book) }
+
+  // Whatever is done meanwhile, a case that was left stays as it stood until it's played again.
+  claim every method {
+    every number, left in old @waiting {
+      if number == @case_number {
+        is_as_left(left, @inquiry, @remark)
+      } else {
+        @waiting.get(number) is some(kept) and identical(kept, left)
+      }
+    }
+  }
+
+spec fn is_as_left(left: Waiting, inquiry: Inquiry, remark: Str) -> Bool {
+  identical(left.inquiry, inquiry) and left.remark == remark
+}
 
 // The case is untouched, has all of its level's recounts, and can be settled with them.
 pub spec fn has_fresh_case(app: App) -> Bool {
@@ -53,7 +77,7 @@ pub fn App.new(seed: Int, case_number: CaseNumber) -> App {
 pub fn App.level(self) -> read Level { levels[@case_number - 1] }
 
 pub fn App.has_list_waiting(self, number: CaseNumber) -> Bool {
-  number == @case_number and @inquiry.stage is :open
+  @waiting.has(number) or (number == @case_number and @inquiry.stage is :open)
 }
 
 // The line as it's read, before anything that's known of its chest is taken into account.
@@ -170,8 +194,9 @@ pub fn App.present(edit self) {
     return
   }
 
+  stars = @case_stars()
   @inquiry.present()
-  if @inquiry.stage is :won { @book.record_win(@case_number, @case_stars()) }
+  if @inquiry.stage is :won { @book.record_win(@case_number, stars) }
   if @inquiry.stage is :lost { @book.record_loss(@case_number) }
   @remark = match @inquiry.stage {
     :open => speech.unbalanced
@@ -193,17 +218,70 @@ pub fn App.give_up(edit self) {
 
 pub fn App.is_finished(self) -> Bool { @inquiry.stage is :won and @case_number == levels.size }
 
-// A case that was lost is dealt again, with new numbers. Once the last is won, the book opens.
-pub fn App.next_case(edit self) {
-  require @inquiry.stage is not :open
-  claim (old self).is_finished() or has_fresh_case(self)
+// Brings back this case's waiting list, or deals a new one if it has none.
+pub fn App.go_to(edit self, number: CaseNumber) {
+  claim identical(@book, old @book)
+  claim if @book.is_unlocked(number) {
+    has_gone_to(old self, self, number)
+  } else {
+    identical(self, App { ..old self, page: :book(number) })
+  }
 
-  if @is_finished() {
-    @page = :book
+  if not @book.is_unlocked(number) {
+    @page = :book(number)
     return
   }
 
-  if @inquiry.stage is :won { @case_number += 1 }
-  @inquiry = Inquiry.new(deal(levels[@case_number - 1], edit @rng))
-  @remark = speech.opening(@level(), @inquiry.ledger())
+  @page = :case
+  if @inquiry.stage is :open {
+    if number == @case_number { return }
+    @waiting[@case_number] = Waiting { inquiry: @inquiry, remark: @remark }
+  }
+
+  @case_number = number
+  @draft = Draft.new()
+  if @waiting.swap_remove(number) is some(left) {
+    @inquiry = left.inquiry
+    @remark = left.remark
+  } else {
+    level = levels[number - 1]
+    @inquiry = Inquiry.new(deal(level, edit @rng))
+    @remark = speech.opening(level, @inquiry.ledger())
+  }
+}
+
+// The case that's left waits if it's open, and no typed line comes along from it. Nothing is
+// dealt for a case that has a list waiting.
+pub spec fn has_gone_to(was: App, now: App, number: CaseNumber) -> Bool {
+  now.case_number == number
+    and (was.inquiry.stage is not :open or keeps_open_case(was, now))
+    and (number == was.case_number or now.draft.is_empty())
+    and if was.has_list_waiting(number) { identical(now.rng, was.rng) } else { has_fresh_case(now) }
+}
+
+spec fn keeps_open_case(was: App, now: App) -> Bool {
+  if now.case_number == was.case_number {
+    identical(now.inquiry, was.inquiry) and now.remark == was.remark and now.draft == was.draft
+  } else {
+    now.waiting.get(was.case_number) is some(left) and is_as_left(left, was.inquiry, was.remark)
+  }
+}
+
+// A case that was lost is dealt again, with new numbers. Once the last is won, the book opens.
+pub fn App.next_case(edit self) {
+  require @inquiry.stage is not :open
+  claim identical(@book, old @book)
+  claim if old @inquiry.stage is :lost {
+    @case_number == old @case_number and has_fresh_case(self)
+  } else if old @case_number < 7 {
+    has_gone_to(old self, self, old @case_number + 1)
+  } else {
+    identical(self, App { ..old self, page: :book(none) })
+  }
+
+  if @is_finished() {
+    @page = :book(none)
+  } else {
+    @go_to(if @inquiry.stage is :won { @case_number + 1 } else { @case_number })
+  }
 }

@@ -3,7 +3,7 @@ import extra/term_ui as ui
 import ./app { App }
 import ./casebook { CaseNumber, Stars, max_stars }
 import ./levels { levels }
-import ./palette { faint, gold, plain, run, strong }
+import ./palette { bad, faint, gold, plain, run, strong }
 
 const title_width = 30
 const count_width = 8
@@ -33,10 +33,15 @@ fn case_line(app: App, number: CaseNumber) {
   )
 }
 
-pub fn show(app: App) {
+pub fn show(app: App, refused: CaseNumber?) {
   ui.label("")
   ui.label(" Your casebook", style: strong)
   ui.label("")
   ui.label("      {"Case".pad_end(title_width)}Best{counts("Wins", "Losses")}", style: strong)
   for number in 1..=levels.size { case_line(app, number) }
+  ui.label("")
+  ui.label(" Press a case's number to go to it. An open case that you leave will wait.")
+  if refused is some(number) {
+    ui.label(" Case {number} is locked until you've won case {number - 1}.", style: bad)
+  }
 }

@@ -4,6 +4,7 @@ import extra/tui { Style }
 import ./app { App, Question }
 import ./board
 import ./book_page { star_marks }
+import ./casebook { CaseNumber }
 import ./draft { Draft }
 import ./dragon
 import ./guide
@@ -37,7 +38,7 @@ fn game(edit app: App) {
   match app.page {
     :case => case_page(edit app)
     :rules => rules_page(edit app)
-    :book => casebook_page(edit app)
+    :book(refused) => casebook_page(edit app, refused)
   }
 
   ui.row(padding: (1, 0), () => ui.key_help())
@@ -51,13 +52,17 @@ fn rules_page(edit app: App) {
   if ui.is_pressed(:char('?')) or ui.is_pressed(:char('q')) { app.page = :case }
 }
 
-fn casebook_page(edit app: App) {
-  book_page.show(app)
+fn casebook_page(edit app: App, refused: CaseNumber?) {
+  book_page.show(app, refused)
   ui.spacer()
 
   if app.question is some(question) {
     confirm(edit app, question)
   } else {
+    for number in 1..=levels.size {
+      if ui.is_pressed(:char(Char(u8('0' + number)))) { app.go_to(number) }
+    }
+
     if ui.is_pressed(:escape, help: "back to the case") { app.page = :case }
     if ui.is_pressed(:char('b')) { app.page = :case }
     if ui.is_pressed(:char('q'), help: "quit") { app.question = :quit }
@@ -75,7 +80,7 @@ fn case_page(edit app: App) {
     confirm(edit app, question)
   } else {
     if app.inquiry.stage is :open { open_case(edit app) } else { closed_case(edit app) }
-    if ui.is_pressed(:char('b'), help: "book") { app.page = :book }
+    if ui.is_pressed(:char('b'), help: "book") { app.page = :book(none) }
     if ui.is_pressed(:char('?'), help: "rules") { app.page = :rules }
     if ui.is_pressed(:char('q'), help: "quit") { app.question = :quit }
   }
