@@ -94,6 +94,12 @@ fn fill_rooms(level: Level, edit rng: Rng) -> List<List<Chest>> {
   rooms
 }
 
+// Each has two or three digits. Equal entries would look like a line that was copied twice.
+fn has_plain_entries(chests: [Chest]) -> Bool {
+  entries = chests.map(chest => chest.entry)
+  entries.all(entry => entry >= 10) and Set.of(entries).size == entries.size
+}
+
 fn propose(level: Level, edit rng: Rng) -> Mystery? {
   claim if result is some(mystery) { mystery.recounts == level.recounts }
 
@@ -110,8 +116,7 @@ fn propose(level: Level, edit rng: Rng) -> Mystery? {
     plans.push(RoomPlan { name: names[room], first, end: chests.size, is_scorched })
   }
 
-  // Equal entries would look like a line that was copied twice.
-  if Set.of(chests.map(chest => chest.entry)).size < chests.size { return none }
+  if not has_plain_entries(chests) { return none }
   Mystery.new(chests, plans, level.recounts)
 }
 
@@ -158,4 +163,29 @@ pub fn deal(level: Level, edit rng: Rng) -> Mystery {
   loop {
     if propose(level, edit rng) is some(mystery) and is_worth_playing(mystery) { return mystery }
   }
+}
+
+// The case has the level's rooms and number of mistakes. So it fits the board, and the search for
+// its explanations is short.
+fn has_shape_of(level: Level, chests: [Chest], plans: [RoomPlan]) -> Bool {
+  chests.size == level.room_count * level.room_size
+    and chests.count(chest => chest.slip is not none) == level.plots.size
+    and plans.size == level.room_count
+    and plans.count(plan => plan.is_scorched) == level.scorched_rooms.size
+    and every at, plan in plans {
+      room_names.has(plan.name)
+        and plan.first == at * level.room_size
+        and plan.end == plan.first + level.room_size
+    }
+}
+
+// Rebuilds a case that was saved. It's trusted no more than a proposal is.
+pub fn restore_deal(level: Level, chests: List<Chest>, plans: [RoomPlan]) -> Mystery? {
+  claim if result is some(mystery) {
+    mystery.chests == chests and mystery.plans() == plans and mystery.recounts == level.recounts
+  }
+
+  if not has_shape_of(level, chests, plans) or not has_plain_entries(chests) { return none }
+  mystery = try Mystery.new(chests, plans, level.recounts)
+  if is_worth_playing(mystery) { mystery } else { none }
 }

@@ -1,8 +1,10 @@
 // A case as it's being played: the recounts, the corrections and the verdict. The truth is private
 // to this module, so the screen can show only what the player has earned.
+import ./deal { restore_deal }
 import ./hints { Hint, chests_in_doubt, is_warranted, next_hint }
 import ./ledger { Hoard, Ledger, Room, explains, held_in, scorched_gap_is_in_the_burnt_rooms }
-import ./mystery { Chest, Mystery, only_its_own_slip_fits, planted_effect, slips_add_up }
+import ./levels { Level }
+import ./mystery { Chest, Mystery, RoomPlan, only_its_own_slip_fits, planted_effect, slips_add_up }
 import ./slips { Coins }
 import ./strategy {
   fewer_hoards_are_settled, is_settled, is_settled_within, is_worth_recounting, left_after,
@@ -28,6 +30,7 @@ pub type Inquiry {
   claim @list.size == @mystery.truth.size
   claim @recounted.size <= @mystery.recounts
   claim every chest in @recounted { chest < @list.size }
+  claim every chest in @recounted { @recounted.count(other => other == chest) == 1 }
   claim if @stage is :won { @list == @mystery.truth }
 
   // The list never has a correction that a recount has disproved.
@@ -357,4 +360,65 @@ pub fn Inquiry.give_up(edit self) {
   claim identical(self, Inquiry { ..old self, stage: :lost })
 
   @stage = :lost
+}
+
+// A case as a book holds it. The evidence and the allowed recounts are worked out again.
+pub data SavedInquiry {
+  chests: List<Chest>,
+  plans: List<RoomPlan>,
+  list: Hoard,
+  recounted: List<Size>,
+  dismissed: List<Size>,
+  hints: List<Hint>,
+  stage: Stage,
+}
+
+// This has the truth in it, so package.stet keeps it from the screen.
+pub fn Inquiry.saved(self) -> SavedInquiry {
+  SavedInquiry {
+    chests: @mystery.chests,
+    plans: @mystery.plans(),
+    list: @list,
+    recounted: @recounted,
+    dismissed: @dismissed,
+    hints: @hints,
+    stage: @stage,
+  }
+}
+
+// Returns none if the case isn't one of this level's, or breaks any of the rules.
+pub fn Inquiry.restore(level: Level, saved: SavedInquiry) -> Inquiry? {
+  claim if result is some(inquiry) {
+    inquiry.saved() == saved and inquiry.recounts_left() + saved.recounted.size == level.recounts
+  }
+
+  resume(try restore_deal(level, saved.chests, saved.plans), saved)
+}
+
+fn resume(take mystery: Mystery, saved: SavedInquiry) -> Inquiry? {
+  SavedInquiry { list, recounted, dismissed, hints, stage, .. } = saved
+  truth = mystery.truth
+  entries = mystery.ledger.entries
+  standing_hoards = mystery.explanations.filter(
+    hoard => recounted.all(chest => hoard.get(chest) == truth.get(chest))
+  )
+
+  keeps_the_rules = list.size == truth.size
+    and recounted.size <= mystery.recounts
+    and recounted.all(chest => chest < list.size and recounted.count(other => other == chest) == 1)
+    and recounted.all(
+      chest => list.get(chest) == truth.get(chest) or list.get(chest) == entries.get(chest)
+    )
+    and dismissed.all(chest => standing_hoards.all(hoard => hoard.get(chest) == entries.get(chest)))
+    and (stage is not :won or list == truth)
+  if keeps_the_rules {
+    Inquiry { mystery, list, recounted, dismissed, hints, stage }
+  } else {
+    none
+  }
+}
+
+// Those checks turn down no moves that can be played, and saving loses none of them.
+pub proof fn every_move_is_resumed(inquiry: Inquiry) {
+  claim resume(inquiry.mystery, inquiry.saved()) is some(resumed) and identical(resumed, inquiry)
 }

@@ -61,6 +61,7 @@ pub fn Mystery.new(chests: List<Chest>, plans: [RoomPlan], recounts: Size) -> My
   require plans.all(plan => plan.end <= chests.size)
   require covers_each_chest_once(plans, chests.size)
   claim if result is some(mystery) { mystery.chests == chests and mystery.recounts == recounts }
+  claim if result is some(mystery) { mystery.plans() == plans }
 
   truth = chests.map(chest => chest.coins)
   entries = chests.map(chest => chest.entry)
@@ -88,6 +89,15 @@ pub fn Mystery.new(chests: List<Chest>, plans: [RoomPlan], recounts: Size) -> My
   explanations = ledger.explanations()
   if not can_settle(explanations, chests.size, recounts) { return none }
   Mystery { chests, truth, ledger, explanations, recounts }
+}
+
+pub fn Mystery.plans(self) -> List<RoomPlan> {
+  @ledger.rooms.map(room => RoomPlan {
+    name: room.name,
+    first: room.first,
+    end: room.end,
+    is_scorched: room.tally is none,
+  })
 }
 
 pub proof fn slips_add_up(chests: [Chest]) {

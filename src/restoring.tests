@@ -1,0 +1,65 @@
+// What's read from a book has to keep the rules, even if its checksum is right. With seed 3, the
+// first case's suspects are its first three chests, and the first is wrong.
+import ./app { App }
+import ./inquiry { Inquiry, SavedInquiry }
+import ./levels { levels }
+import ./mystery { Chest }
+import ./player { Player }
+import ./samples { honest }
+
+// Checks that a case with one recount and one hint is restored, but not after this change.
+fn is_case_refused(forge: fn(edit SavedInquiry)) -> Bool {
+  var player = Player(1, seed: 3)
+  _ = player.press("2\rh")
+  var saved = player.app.inquiry.saved()
+  expect Inquiry.restore(levels[0], saved) == player.app.inquiry
+  forge(edit saved)
+  Inquiry.restore(levels[0], saved) is none
+}
+
+test "every deal is restored at its own level, and at no other" (seed: Int) {
+  for number in 1..=7 {
+    dealt = App.new(seed, number).inquiry
+    for at, level in levels {
+      expect Inquiry.restore(level, dealt.saved())
+        == if at + 1 == number { some(dealt) } else { none }
+    }
+  }
+}
+
+test "a case is refused if its moves break a rule" {
+  expect is_case_refused((edit saved) => saved.recounted = [1, 2, 3])
+  expect is_case_refused((edit saved) => saved.recounted = [1, 1])
+  expect is_case_refused((edit saved) => saved.recounted = [15])
+  expect is_case_refused((edit saved) => saved.list[1] = 360)
+  expect is_case_refused((edit saved) => saved.list.truncate(14))
+  expect is_case_refused((edit saved) => saved.dismissed.push(2))
+  expect is_case_refused((edit saved) => saved.stage = :won)
+}
+
+test "a case is refused if it doesn't have its level's shape" {
+  expect is_case_refused((edit saved) => saved.chests.clear())
+  expect is_case_refused((edit saved) => saved.plans.clear())
+  expect is_case_refused((edit saved) => saved.plans[1].first = 4)
+  expect is_case_refused((edit saved) => saved.plans[2].end = 99)
+  expect is_case_refused((edit saved) => saved.plans[0].is_scorched = true)
+  expect is_case_refused((edit saved) => saved.plans[0].name = "\x1b[2J")
+  expect is_case_refused((edit saved) => saved.chests[14] = honest(540))
+  expect is_case_refused((edit saved) => saved.chests[14] = Chest {
+    coins: 11,
+    entry: 22,
+    slip: :doubled,
+  })
+}
+
+test "a case is refused if it has too many suspects for its recounts, or only one" {
+  expect is_case_refused((edit saved) => {
+    saved.dismissed.clear()
+    saved.chests[3] = honest(415)
+  })
+
+  expect is_case_refused((edit saved) => {
+    saved.chests[1] = honest(111)
+    saved.chests[2] = honest(113)
+  })
+}
