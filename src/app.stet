@@ -1,10 +1,15 @@
 // The state of a whole game. This module knows nothing about the screen.
+part saved_game
+
+import bytes { Bytes }
 import random { Rng }
-import ./casebook { CaseNumber, Casebook, Stars, adds_loss, adds_win, keeps_scores, max_stars }
+import ./casebook {
+  CaseNumber, Casebook, Score, Stars, adds_loss, adds_win, keeps_scores, max_stars,
+}
 import ./deal { deal }
 import ./draft { Command, Draft }
 import ./inquiry {
-  Inquiry, can_be_settled, has_exposed_mistake, has_one_explanation, is_list_right,
+  Inquiry, SavedInquiry, can_be_settled, has_exposed_mistake, has_one_explanation, is_list_right,
   list_after_recount, may_list,
 }
 import ./levels { Level, levels }
@@ -159,6 +164,10 @@ table stars_after(hint_count: Size) -> Stars {
   else  => 1
 }
 
+fn stars_for(inquiry: Inquiry) -> Stars {
+  if inquiry.takes_luck() { 1 } else { stars_after(inquiry.hints.size) }
+}
+
 // What winning this case is worth, after the recounts and hints that have been taken.
 pub fn App.case_stars(self) -> Stars {
   // A case is worth three stars, and the first and third hints each cost one. Luck earns one.
@@ -169,7 +178,7 @@ pub fn App.case_stars(self) -> Stars {
       1
     }
 
-  if @inquiry.takes_luck() { 1 } else { stars_after(@inquiry.hints.size) }
+  stars_for(@inquiry)
 }
 
 pub fn App.present(edit self) {

@@ -1,4 +1,5 @@
 // What the book remembers of each of the seven cases.
+import bytes { Bytes }
 import ./levels { levels }
 
 pub type CaseNumber = Int where 1 <= it <= levels.size, "has to be from 1 to 7"
@@ -20,6 +21,8 @@ pub type Casebook {
 
   // A case's best stars never fall, and no verdict is ever struck out.
   claim every method { keeps_scores(old self, self) }
+
+pub Casebook is Bytes
 
 pub spec fn keeps_scores(was: Casebook, now: Casebook) -> Bool {
   every at in 0..levels.size {

@@ -1,6 +1,8 @@
 // What's read from a book has to keep the rules, even if its checksum is right. With seed 3, the
 // first case's suspects are its first three chests, and the first is wrong.
-import ./app { App }
+import bytes
+import ./app { App, SavedGame }
+import ./casebook { CaseNumber, Casebook }
 import ./inquiry { Inquiry, SavedInquiry }
 import ./levels { levels }
 import ./mystery { Chest }
@@ -62,4 +64,79 @@ test "a case is refused if it has too many suspects for its recounts, or only on
     saved.chests[1] = honest(111)
     saved.chests[2] = honest(113)
   })
+}
+
+// Checks that a game with a lucky win of case 1, and case 2 waiting, is restored, but not after
+// this change.
+fn is_game_refused(forge: fn(edit SavedGame)) -> Bool {
+  var player = Player(2)
+  _ = player.press("b1")
+  _ = player.press("{player.answer()}s")
+  var saved = player.app.saved()
+  expect App.restore(saved) is not none
+  forge(edit saved)
+  App.restore(saved) is none
+}
+
+test "a game is refused if its book leaves out a verdict, or gives luck three stars" {
+  expect is_game_refused((edit saved) => saved.book = Casebook.new(2))
+  expect is_game_refused((edit saved) => saved.current.inquiry.stage = :lost)
+  expect is_game_refused((edit saved) => {
+    saved.book = Casebook.new(2)
+    saved.book.record_win(1, 3)
+  })
+}
+
+test "a game is refused if a case in it is locked, there twice, or waiting though it's over" {
+  expect is_game_refused((edit saved) => saved = SavedGame {
+    ..App.new(1, 3).saved(),
+    book: saved.book,
+  })
+
+  expect is_game_refused((edit saved) => saved.waiting[3] = App.new(1, 3).saved().current)
+  expect is_game_refused((edit saved) => saved.waiting[1] = App.new(1, 1).saved().current)
+  expect is_game_refused(
+    (edit saved) => for _, edit left in saved.waiting { left.inquiry.stage = :lost }
+  )
+}
+
+test "a game is refused if a waiting case breaks a rule" {
+  expect is_game_refused(
+    (edit saved) => for _, edit left in saved.waiting { left.inquiry.recounted = [0, 1] }
+  )
+}
+
+fn restarted(player: Player) -> Player {
+  saved = bytes.try_decode<SavedGame>(bytes.encode(player.app.saved())) else panic("unreadable")
+  Player { ..Player(1), app: App.restore(saved) else panic("a game that was played is refused") }
+}
+
+type Move = recount(u8) | correct(u8, u8) | hint | guess | solve | give_up | go_to(CaseNumber)
+
+type Moves = List<Move> where it.size <= 20
+
+test "a game that's restarted after every move plays just like one that never stops" (
+  case_number: CaseNumber,
+  seed: Int,
+  moves: Moves,
+) {
+  var steady = Player(case_number, seed), fitful = Player(case_number, seed)
+  for move in moves {
+    keys = match move {
+      :go_to(number) => "b{number}\x1b"
+      _ if steady.app.is_finished() => "n1"
+      _ if steady.app.inquiry.stage is not :open => "n"
+      :recount(chest) => "{chest % 26}\r"
+      :correct(chest, coins) => "{chest % 26}={coins}\r"
+      :hint => "h"
+      :guess => "{steady.answer()}s"
+      :solve => "{steady.sure_answer()}s"
+      :give_up => "gy"
+    }
+
+    _ = fitful.press(keys)
+    fitful = restarted(fitful)
+    expect fitful.press("") == steady.press(keys)
+    expect fitful.press("b") == steady.press("b") and fitful.press("b") == steady.press("b")
+  }
 }
