@@ -1,0 +1,141 @@
+// The file that a book is kept in. This module knows nothing about the game.
+//
+// A game locks the file itself, so that no second game gets in by another name, and nothing is left
+// beside it. `io.save` would put a new, unlocked file in its place. So a save goes in place: it
+// first adds a spare copy of the new record, then writes over the old one, and then cuts the spare
+// off. Wherever that's stopped, one of the two is whole.
+import crc { crc32 }
+import io
+
+pub type Trouble = unmade(io.Error) | unreadable(io.Error) | unsaved(io.Error) | damaged | in_use
+
+const signature = "The Dragon's Miscount\n"
+
+// The spare is kept out of the disk blocks that the record is written to.
+const block_size = 4096
+
+// A book with all seven cases waiting takes a few thousand bytes, so a file this large isn't one.
+const max_file_size = 1 << 20
+
+fn record_of(contents: [u8]) -> List<u8> {
+  var record = copy signature.bytes
+  record.put_le32(u32(contents.size))
+  record.put_le32(crc32(0, contents))
+  record + contents
+}
+
+const header_size = signature.size + 8
+
+// The record that these bytes begin with, if it's whole.
+fn leading_record(stored: [u8]) -> [u8]? {
+  size = try stored.le32(signature.size)
+  record = try stored.slice(0, header_size + size)
+  if record == record_of(record[header_size..]) { record } else { none }
+}
+
+// A file is just one record, except during a save. Then it has two halves of whole blocks, and the
+// second is for the spare.
+fn latest_record(stored: [u8]) -> [u8]? {
+  if stored.size % (2 * block_size) == 0 {
+    return leading_record(stored[stored.size / 2..]) else leading_record(stored)
+  }
+
+  record = try leading_record(stored)
+  if record.size == stored.size { record } else { none }
+}
+
+// No other game can open the book until this is dropped.
+pub type BookFile { path: Path, file: io.File }
+
+// Makes a book with these contents. Returns false, and does nothing, if its name is taken.
+pub fn create(path: Path, contents: [u8]) -> Bool {
+  if (io.exists(path) catch e { fail Trouble.unreadable(e) }) { return false }
+  io.save_new(path, record_of(contents)) catch e {
+    if e.reason is :exists { return false }
+    fail Trouble.unmade(e)
+  }
+
+  true
+}
+
+pub fn BookFile.open(path: Path) -> BookFile {
+  file = io.open_to_write(path, create: false) catch e {
+    is_read_only = e.reason is :denied | :read_only and can_be_read(path)
+    fail if is_read_only { Trouble.unsaved(e) } else { Trouble.unreadable(e) }
+  }
+
+  file.lock(0s) catch e {
+    fail if e.reason is :busy { Trouble.in_use } else { Trouble.unreadable(e) }
+  }
+
+  // The last game may have been killed before its last move reached the disk.
+  file.sync() catch e { fail Trouble.unsaved(e) }
+  io.sync_parent(path) catch e { fail Trouble.unsaved(e) }
+  BookFile { path, file }
+}
+
+fn can_be_read(path: Path) -> Bool {
+  _ = io.open(path) catch _ { return false }
+  true
+}
+
+fn BookFile.read_stored(self) -> List<u8> {
+  @file.read_all(max_file_size) catch e {
+    fail if e.reason is :too_large { Trouble.damaged } else { Trouble.unreadable(e) }
+  }
+}
+
+pub fn BookFile.read(self) -> List<u8> {
+  stored = @read_stored()
+  record = latest_record(stored) else fail Trouble.damaged
+  record[header_size..]
+}
+
+// Once this returns, the contents survive a kill or a power cut.
+pub fn BookFile.save(self, contents: [u8]) {
+  record = record_of(contents)
+  {
+    @fail_if_moved()
+    @clear_spare()
+    @add_spare(record)
+    @put_in_front(record)
+  } catch io.Error(e) {
+    fail Trouble.unsaved(e)
+  }
+}
+
+// Writes to a file that has lost its name would succeed, but no later game would find them.
+fn BookFile.fail_if_moved(self) {
+  named = io.stat(@path) else fail @file.error(:missing)
+  if not named.is_same_file(@file.stat()) { fail @file.error(:changed) }
+}
+
+// Finishes or drops a save that was stopped partway, since its spare may be the only whole record.
+fn BookFile.clear_spare(self) {
+  stored = @read_stored()
+  record = latest_record(stored) else fail Trouble.damaged
+  if record.size < stored.size { @put_in_front(record) }
+}
+
+// The zeros before the spare claim the room that the record will need. So if the disk is full, it's
+// this step that fails, while the file can still be put back as it was.
+fn BookFile.add_spare(self, record: [u8]) {
+  size = @file.size()
+  half = max(size, record.size).round_up(block_size)
+  {
+    @file.resize(2 * half)
+    @file.sync()  // Or a power cut could keep part of the spare, in a file of some other size.
+    @file.write_at(size, List.filled(half - size, u8(0)) + record)
+    @file.sync()
+  } catch e {
+    // A handle is of no more use once its sync has failed. If this fails too, the book still opens.
+    io.open_to_write(@path, create: false).resize(size) catch _ {}
+    fail e
+  }
+}
+
+fn BookFile.put_in_front(self, record: [u8]) {
+  @file.write_at(0, record)
+  @file.sync()
+  @file.resize(record.size)
+}
