@@ -2,6 +2,8 @@ stet 55 sha384:26ddffcae810c9e652173bd82c143449b901fbec22662ef3d37be99e9c436ea6b
 
 // All that this program may access. If its code needs more, stet check says what to add.
 limits src/main.stet
+  may edit $--book, $HOME/.dragons-miscount
   may run nothing
+  only src/book_file may use files
   only src/app may use src/inquiry.Inquiry.saved
   only src/main may use src/app.App.saved

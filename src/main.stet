@@ -1,33 +1,67 @@
-// miscount [--case N] [--seed N]
+// miscount [--book FILE] [--case N] [--seed N]
 //
 // Plays The Dragon's Miscount on the terminal until the player quits.
+import bytes
 import cli
 import io
 import screen_io { ScreenIo }
+import settings
 import terminal
 import extra/term_ui as ui
-import ./app { App }
+import ./app { App, SavedGame }
+import ./book_file { BookFile, Trouble }
 import ./casebook { CaseNumber }
 import ./view
 
 // The Dragon's Miscount: find the clerk's copying mistakes before the dragon smolders.
+//
+// With --book, --case and --seed set up a new book. Without it they're practice, which isn't kept.
 data Options {
-  case: CaseNumber = 1,  // begin at this case
-  seed: Int?,            // deal the same numbers each time
+  book: cli.File?,    // keep the game in this file, and not in ~/.dragons-miscount
+  case: CaseNumber?,  // begin at this case
+  seed: Int?,         // deal the same numbers each time
 }
 
-Options is cli.Cli { case as "--case N", seed as "--seed N" }
+Options is cli.Cli {
+  book as "--book FILE", case as "--case N", seed as "--seed N"
+}
+
+fn Options.asks_for_new_game(self) -> Bool { @case is not none or @seed is not none }
 
 // How long the program has to finish after a signal such as SIGTERM.
 const time_to_stop = 5s
 
+// `trouble` is the failed save that ended the game, if any.
+data Sitting { app: App, trouble: Trouble? = none }
+
+// Runs the view once, and saves whatever that changed. Nothing is painted until this has returned,
+// so a move that can't be saved is taken back unseen.
+fn show_and_save(edit sitting: Sitting, book: BookFile) {
+  before = sitting.app
+  view.show(edit sitting.app, is_kept: true)
+  after = bytes.encode(sitting.app.saved())
+  if after == bytes.encode(before.saved()) { return }
+
+  // A signal lets the save finish.
+  as_cleanup(() => book.save(after)) catch trouble {
+    sitting = Sitting { app: before, trouble }
+    ui.quit()
+  }
+}
+
 // Takes over the terminal, runs the view until it ends, and then puts the terminal back.
-fn run_on_screen(edit app: App) -> ui.Ending {
+fn run_on_screen(edit sitting: Sitting, book: BookFile?) -> ui.Ending {
   (ending, received) = terminal.full_screen(time_to_stop, screen => with ScreenIo = screen.io() {
     ui.run(
-      edit app,
+      edit sitting,
       ui.Options { uses_mouse: false, uses_alt: false },
-      (edit draft, edit provider) => with ui.View = edit provider { view.show(edit draft) },
+      (edit draft, edit provider) => with ui.View = edit provider {
+        if book is some(file) {
+          show_and_save(edit draft, file)
+        } else {
+          view.show(edit draft.app, is_kept: false)
+        }
+      },
     )
   })
 
@@ -36,15 +70,64 @@ fn run_on_screen(edit app: App) -> ui.Ending {
   ending
 }
 
-fn main() -> u8 {
-  options = cli.read<Options>("miscount") catch e { return cli.report(e) }
-  var app = App.new(options.seed else Random.below(Int.max_value()), options.case)
-  ending = run_on_screen(edit app) catch e {
+// Returns the exit code. Practice has no book.
+fn play(take app: App, book: BookFile?) -> u8 {
+  var sitting = Sitting { app }
+  ending = run_on_screen(edit sitting, book) catch e {
     return io.report(1, "miscount: can't use the terminal: {e}")
   }
 
+  if sitting.trouble is some(trouble) { fail trouble }
   match ending {
     :quit => 0
     :interrupted => 130  // as a shell reports Ctrl-C
+  }
+}
+
+fn play_book(path: Path, options: Options) -> u8 {
+  is_new = book_file.create(path, bytes.encode(new_game(options).saved()))
+  if options.asks_for_new_game() and not is_new {
+    return io.report(
+      2,
+      "miscount: the book {path} exists already, and --case and --seed only set up a new one",
+    )
+  }
+
+  book = BookFile.open(path)
+  saved = bytes.try_decode<SavedGame>(book.read()) else fail Trouble.damaged
+  app = App.restore(saved) else fail Trouble.damaged
+  play(app, take book)
+}
+
+fn new_game(options: Options) -> App {
+  App.new(options.seed else Random.below(Int.max_value()), options.case else 1)
+}
+
+fn home_book() -> Path? {
+  settings.path("HOME/.dragons-miscount") catch settings.Invalid(_) { none }
+}
+
+fn complaint(trouble: Trouble) -> LogLine {
+  match trouble {
+    :unmade(e) => "can't be made ({e}). Choose another file with --book"
+    :unreadable(e) => "can't be read ({e})"
+    :unsaved(e) => "can't be saved ({e})"
+    :damaged => "is damaged"
+    :in_use => "is in use by another game"
+  }
+}
+
+pub fn main() -> u8 {
+  options = cli.read<Options>("miscount") catch e { return cli.report(e) }
+  if options.book is none and options.asks_for_new_game() { return play(new_game(options), none) }
+  path = options.book?.path()
+    else home_book()
+    else return io.report(
+      1,
+      "miscount: there's no home folder for the book, so name a file with --book",
+    )
+
+  play_book(path, options) catch trouble {
+    io.report(1, "miscount: the book {path} {complaint(trouble)}")
   }
 }

@@ -20,7 +20,9 @@ pub fn Player.press(edit self, keys: Str) -> Text {
 }
 
 pub fn Player.frame(edit self) -> Frame {
-  @session.render((edit provider) => with ui.View = edit provider { show(edit @app) })
+  @session.render((edit provider) => with ui.View = edit provider {
+    show(edit @app, is_kept: false)
+  })
 }
 
 // Gives up in a copy of the game, and returns the keys that type the answer that it shows.

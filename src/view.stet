@@ -15,7 +15,7 @@ const screen_width = 80
 const screen_height = 24
 
 // This runs again after every key or timer, so the state changes only inside a handler.
-pub fn show(edit app: App) {
+pub fn show(edit app: App, is_kept: Bool) {
   ui.with_size((columns, rows) => {
     if columns < screen_width or rows < screen_height {
       ui.text(
@@ -27,13 +27,13 @@ pub fn show(edit app: App) {
 
     ui.row(() => {
       ui.spacer()
-      ui.column(width: :fixed(screen_width), () => game(edit app))
+      ui.column(width: :fixed(screen_width), () => game(edit app, is_kept))
       ui.spacer()
     })
   })
 }
 
-fn game(edit app: App) {
+fn game(edit app: App, is_kept: Bool) {
   title_bar(app)
   match app.page {
     :case => case_page(edit app)
@@ -41,6 +41,7 @@ fn game(edit app: App) {
     :book(refused) => casebook_page(edit app, refused)
   }
 
+  if app.question is some(question) { confirm(edit app, question, is_kept) }
   ui.row(padding: (1, 0), () => ui.key_help())
 }
 
@@ -56,9 +57,7 @@ fn casebook_page(edit app: App, refused: CaseNumber?) {
   book_page.show(app, refused)
   ui.spacer()
 
-  if app.question is some(question) {
-    confirm(edit app, question)
-  } else {
+  if app.question is none {
     for number in 1..=levels.size {
       if ui.is_pressed(:char(Char(u8('0' + number)))) { app.go_to(number) }
     }
@@ -76,9 +75,7 @@ fn case_page(edit app: App) {
   notes(app)
   ui.spacer()
 
-  if app.question is some(question) {
-    confirm(edit app, question)
-  } else {
+  if app.question is none {
     if app.inquiry.stage is :open { open_case(edit app) } else { closed_case(edit app) }
     if ui.is_pressed(:char('b'), help: "book") { app.page = :book(none) }
     if ui.is_pressed(:char('?'), help: "rules") { app.page = :rules }
@@ -131,10 +128,12 @@ fn closed_case(edit app: App) {
   if ui.is_pressed(:char('n'), help: help) { app.next_case() }
 }
 
-fn confirm(edit app: App, question: Question) {
+fn confirm(edit app: App, question: Question, is_kept: Bool) {
   wording = match question {
     :give_up => " Give up, and see the answer?"
-    :quit => " Quit? To come back to this level, start with --case {app.case_number}."
+    :quit if is_kept => " Quit? Your game is kept in the book."
+    :quit =>
+      " Quit? Practice isn't kept. To come back to this level, start with --case {app.case_number}."
   }
 
   ui.label(wording, style: strong)

@@ -20,6 +20,8 @@ fn main() {
     output: :terminal,
     rows: 24,
     columns: 80,
+    // The script starts in an empty folder, so the book that's made here is nobody's real one.
+    settings: [exec.EnvVar { name: "HOME", value: "." }],
     input_permit: exec.any_input(),
   }
 
