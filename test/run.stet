@@ -1,23 +1,18 @@
 // Types into the built program, PROGRAM, on a terminal of its own, and checks what it draws.
 import exec
-import net
 import settings
 import tasks
 import extra/tui
 
-// Plays the program's output on `screen`, which is a terminal emulator, until that shows `text`.
-fn wait_for(terminal: net.Conn, edit screen: tui.Pane, text: Str) {
-  while not screen.frame(0).text().contains(text) {
-    output = tasks.limit_waits(10s, () => terminal.next()) catch _ { none }
-    _ = screen.push(output else panic("it didn't show {text}, but {screen.frame(0).text()}"))
-  }
-}
+// `screen` is a terminal emulator, on which the program's output is played.
+type Game { child: exec.Child, screen: tui.Pane }
 
-fn main() {
+fn Game.start() -> Game {
   program = settings.program("PROGRAM") else panic("PROGRAM isn't set")
   options = exec.Start {
     input: :terminal,
     output: :terminal,
+    error: :terminal,
     rows: 24,
     columns: 80,
     // The script starts in an empty folder, so the book that's made here is nobody's real one.
@@ -26,18 +21,53 @@ fn main() {
   }
 
   :started(child) = exec.start(program, options) else panic("it didn't start")
-  terminal = Exec.stream(child, :input) else panic("it has no terminal")
-  var screen = tui.Pane.new(80, 24, 0)
-  wait_for(terminal, edit screen, "gap +270")
-  terminal.add("h".bytes)
-  wait_for(terminal, edit screen, "cleared")
-  terminal.add("1\r".bytes)
-  wait_for(terminal, edit screen, "Chest 1 holds")
-  terminal.add("gy".bytes)
-  wait_for(terminal, edit screen, "The dragon smolders.")
-  terminal.add("qy".bytes)
+  Game { child, screen: tui.Pane.new(80, 24, 0) }
+}
 
-  // Read to the end, since it can't end while the terminal's buffer is full.
-  while tasks.limit_waits(10s, () => terminal.next()) is not none {}
-  if not exec.wait_for_end(child) is :exited(0) { panic("it didn't end cleanly") }
+fn Game.next_output(self) -> List<u8>? {
+  terminal = Exec.stream(@child, :input) else panic("it has no terminal")
+  tasks.limit_waits(10s, () => terminal.next())
+}
+
+fn Game.type_keys(self, keys: Str) {
+  terminal = Exec.stream(@child, :input) else panic("it has no terminal")
+  terminal.add(keys.bytes)
+}
+
+fn Game.wait_for(edit self, text: Str) {
+  while not @screen.frame(0).text().contains(text) {
+    output = @next_output() catch _ { none }
+    _ = @screen.push(output else panic("it didn't show {text}, but {@screen.frame(0).text()}"))
+  }
+}
+
+fn Game.press(edit self, keys: Str, expected: Str) {
+  @type_keys(keys)
+  @wait_for(expected)
+}
+
+// Reads to the end first, since it can't end while the terminal's buffer is full.
+fn Game.exit_code(self) -> Int? {
+  while @next_output() is not none {}
+  if exec.wait_for_end(@child) is :exited(code) { code } else { none }
+}
+
+fn main() {
+  var first = Game.start()
+  first.wait_for("gap +270")
+  first.press("h", "cleared")
+
+  var rival = Game.start()
+  rival.wait_for("is in use by another game")
+  if rival.exit_code() != 1 { panic("a second game wasn't refused") }
+
+  first.press("1\r", "Chest 1 holds")
+  _ = Exec.signal(first.child, :kill, false)
+  if first.exit_code() is not none { panic("it wasn't killed") }
+
+  var resumed = Game.start()
+  for kept in ["cleared", "Chest 1 holds", "1 recount left"] { resumed.wait_for(kept) }
+  resumed.press("gy", "The dragon smolders.")
+  resumed.type_keys("qy")
+  if resumed.exit_code() != 0 { panic("it didn't end cleanly") }
 }
