@@ -56,9 +56,9 @@ pub fn show_lens(chest: Size, entry: Entry) {
 }
 
 const rules: List<Text> = [
-  "The dragon's counts are right. His clerk miscopied a few entries, each in one of the ways below, and the dragon can smell how many. The clerk swaps only neighboring digits, and no number begins with 0. He adds or loses a zero only at the end.",
+  "The dragon's counts are right. He smells how many entries his clerk miscopied, each in one of the ways below. The clerk swaps only neighboring digits, and no number begins with 0. He adds or loses a zero only at the end.",
   "A gap is the list's sum less the dragon's. It tells you what to hunt for: a gap that isn't a multiple of 9 takes a doubled entry, and a list that's short takes a swap or a lost zero. Mistakes in one room add up.",
-  "Several entries may fit a gap, so save your recounts for those. There are always enough, and the last suspect standing needs none.",
+  "Several entries may fit a gap, so save your recounts for those. There are always enough, and the last suspect standing needs none. A win while more than one explanation still fits is lucky, and earns just one star.",
 ]
 
 const keys: List<(Text, Text)> = [
@@ -66,15 +66,18 @@ const keys: List<(Text, Text)> = [
   ("7=145 Enter", "Correct chest 7 to 145. Space does for =, and 7= undoes it."),
   ("s", "Show the dragon a list that balances. You get one try."),
   ("h", "Take a hint. The first costs a star, and so does the third."),
+  ("b", "Open the book of best stars and waiting lists. A win unlocks"),
+  ("", "the next case. Every move is saved there, except in practice."),
 ]
 
 pub fn show_rules() {
+  ui.column(padding: (1, 0), () => ui.text(rules[0]))
+  show_traces()
+  ui.label("")
   ui.column(gap: 1, padding: (1, 0), () => {
-    for paragraph in rules { ui.text(paragraph) }
+    for paragraph in rules[1..] { ui.text(paragraph) }
   })
 
-  ui.label("")
-  show_traces()
   ui.label("")
   for (key, meaning) in keys {
     ui.styled_text([run(" {key}".pad_end(17), strong), run(meaning)])

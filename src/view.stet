@@ -46,7 +46,6 @@ fn game(edit app: App, is_kept: Bool) {
 }
 
 fn rules_page(edit app: App) {
-  ui.label("")
   guide.show_rules()
   ui.spacer()
   if ui.is_pressed(:escape, help: "back to the case") { app.page = :case }

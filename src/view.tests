@@ -188,6 +188,13 @@ test "the rules fit on one page, and the case waits behind them" {
   expect player.press(each("\x1b", "?", "q")) == before
 }
 
+test "the rules explain luck and the book" {
+  var player = Player(1)
+  page = player.press("?").words().list().join(" ")
+  expect page.contains("is lucky, and earns just one star.") and page.contains("b Open the book")
+  expect page.contains("except in practice.") and page.ends_with("back to the case")
+}
+
 test "the rules say why 712 is dismissed, although 712 for 217 would leave just that gap" {
   var player = Player(2, seed: 5)
   screen = player.press("h")
