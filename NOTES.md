@@ -43,6 +43,6 @@ None.
 - On the book's page, the open case that I'm on counts as a waiting list. Its number goes back to it, with my typed line. If that case is over, its number deals a new list. Going to any other case drops the typed line.
 - A case that's over doesn't wait: once I leave it, only its verdict and stars are kept.
 - A locked case is refused on the book's page, and the dragon's last words stay. `q` there asks whether to quit.
-- A book is damaged if it's empty, cut short, added to or changed in any byte. A save that was cut off by a kill or a power cut isn't damage: the game comes back from just before or just after that move, whose result I hadn't seen. So it does if the disk itself breaks partway through a save.
+- A book is damaged if it's empty, cut short, added to or changed. A save that was cut off by a kill or a power cut isn't damage: the game comes back from just before or just after that move, whose result I hadn't seen. So it does if the disk itself breaks partway through a save.
 - A book is in use under any of its names, links included. If it's removed or replaced during play, the next save fails.
 - With `--case` or `--seed`, anything that's at the book's name is refused with exit 2, even if it's damaged or in use. The book's folder is never made for me.

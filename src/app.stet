@@ -10,7 +10,7 @@ import ./deal { deal }
 import ./draft { Command, Draft }
 import ./inquiry {
   Inquiry, SavedInquiry, can_be_settled, has_exposed_mistake, has_one_explanation, is_list_right,
-  list_after_recount, may_list,
+  is_undecided, list_after_recount, may_list,
 }
 import ./levels { Level, levels }
 import ./slips { Coins }
@@ -104,6 +104,8 @@ pub fn App.command(self) -> Command? {
 
 // Carries out the line that has been typed.
 pub fn App.enter(edit self) {
+  claim identical(@book, old @book)
+
   // The list changes only at the chest that was typed: by a correction that no recount rules out,
   // by its undoing, or by a recount that disproves it.
   claim @inquiry.list == match (old self).typed() {
@@ -147,7 +149,7 @@ fn App.correct(edit self, chest: Size, coins: Coins) {
 
 pub fn App.take_hint(edit self) {
   claim @inquiry.list == old @inquiry.list and @inquiry.recounted == old @inquiry.recounted
-  claim @draft == old @draft
+  claim @draft == old @draft and identical(@book, old @book)
 
   // Being reminded of what a recount found never costs a star, or marks anything on the board.
   claim if has_exposed_mistake(old @inquiry) {
@@ -191,7 +193,15 @@ pub fn App.present(edit self) {
   claim (@inquiry.stage is :won) == (@draft.is_empty() and is_list_right(old @inquiry))
   claim @inquiry.list == old @inquiry.list and @inquiry.recounted == old @inquiry.recounted
 
-  // Each verdict counts once.
+  // Guessing, however often, never takes a case's best above one star.
+  claim every chest: Size {
+    if is_undecided(old @inquiry, chest) {
+      @book.score(@case_number).best <= max((old @book).score(@case_number).best, 1)
+    }
+  }
+
+  // Each verdict counts once, and for its own case.
+  claim @case_number == old @case_number
   claim match @inquiry.stage {
     :open => @book.scores == old @book.scores
     :won => adds_win(old @book, @book, @case_number, (old self).case_stars())
@@ -217,7 +227,7 @@ pub fn App.present(edit self) {
 }
 
 pub fn App.give_up(edit self) {
-  claim adds_loss(old @book, @book, @case_number)
+  claim @inquiry.stage is :lost and adds_loss(old @book, @book, old @case_number)
 
   @draft = Draft.new()
   @inquiry.give_up()

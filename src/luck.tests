@@ -1,7 +1,10 @@
 // What a win earns while more than one explanation still fits. With seed 3, the first case's
 // suspects are chests 1 to 3, and chest 1 holds 270.
+import extra/term_ui as ui
 import ./detective { read_scene }
+import ./dragon
 import ./player { Player }
+import ./speech
 
 fn expect_lucky_win(screen: Str, chests: Str) {
   expect screen.contains("The list is right. ★☆☆")
@@ -35,4 +38,14 @@ test "the dragon doesn't name a wrong chest that every explanation agrees on" {
   keys = "11\r7=466\r11=315\r16=216\r"
   expect_lucky_win(guesser.press("{keys}s"), "#14 and #16")
   expect reasoner.press("{keys}16\rs").contains("The list is right. ★★★")
+}
+
+test "the dragon has room to name every chest in three of the largest rooms" {
+  var session = ui.Session.new((80, 24))
+  remark = speech.guessed(List.filled_by(18, at => Size(at + 6)))
+  frame = session.render((edit provider) => with ui.View = edit provider {
+    dragon.show(Player(5).app.inquiry, remark)
+  })
+
+  expect frame.text().contains("star.”") and frame.text().contains("Patience")
 }

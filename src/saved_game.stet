@@ -48,6 +48,12 @@ pub fn App.restore(saved: SavedGame) -> App? {
   SavedGame { rng, book, case_number, current, .. } = saved
   var waiting = Map<CaseNumber, Waiting>()
   for number, kept in saved.waiting {
+    invariant every done, left in waiting {
+      saved.waiting.get(done) is some(source)
+        and source.inquiry == left.inquiry.saved()
+        and source.remark == left.remark
+    }
+
     left = try Inquiry.restore(levels[number - 1], kept.inquiry)
     if number == case_number or left.stage is not :open or not book.is_unlocked(number) {
       return none
