@@ -1,7 +1,7 @@
 # Notes
 
 ## Open questions
-None.
+- What should `u` do when a recount has since disproved the amount that it would bring back, as after `1=54`, `1=270` and a recount that finds 270? The ticket says that the chest goes back to 54, but rule 7 forbids that. For now the rule wins: the chest goes back to the clerk's entry, and the dragon says why.
 
 ## Rules that must always hold
 1. The gap I'm shown, overall, in each room and in the burnt rooms together, is exactly the combined effect of the planted mistakes.
@@ -14,7 +14,9 @@ None.
 8. Being reminded of what a recount found never costs a star, and tells me nothing new.
 9. However I stop or leave a case, I come back to it as it stood. No recount, hint or try is ever given back.
 10. A case's best stars never fall, and luck never earns more than one.
-11. A case that's read from a book keeps every rule above, or the book is refused.
+11. A case that's read from a book keeps every rule in this list, or the book is refused.
+12. Straight after a correction, `u` leaves the list just as it was before it.
+13. `u` changes one chest at most, and never costs a star or a recount.
 
 ## Other rules
 - A chest can "still explain the difference" if it's wrong in some hoard that fits all that the player has been told: the total, the room tallies, the number of mistakes and the recounts. So a hint may dismiss an entry that fits the overall gap alone, if a tally rules it out.
@@ -29,6 +31,11 @@ None.
 - Recounting a chest again is free. A recount withdraws a correction that it disproves, so the chest goes back to the clerk's entry, and the dragon says so. It never types the true value for the player.
 - A recounted chest takes only its true contents, or the clerk's entry. Any other amount, even 0, is refused at no cost, and both the preview and the dragon say what the chest holds.
 - Any other chest can be corrected to any amount from 1 to 9990, which is the most that an entry could stand for. The sums and gaps on the screen follow the corrections.
+- In an open case, `u` takes back the corrections one at a time, latest first, with no redo. Restoring a chest counts as one. A line that's refused or changes nothing doesn't, and nor does a recount or a hint.
+- After `u`, the dragon names the chest and its amount and says whether the list balances, or says that there's nothing to take back. The typed line stays. `u` does nothing once the case is over, during a question, or on another page.
+- Each case has its own corrections to take back, which wait with it and are kept in the book. A new deal has none, and nor has a case from a book that was saved before there was a `u`.
+- A correction that a recount has struck out still takes its turn at `u`, even if that changes no amount. So a recount never changes which chest the next `u` is about.
+- There's no limit on the corrections that can be taken back, and so none on a book's size.
 - While a line is typed but not entered, `s` doesn't show the list. The line stays, and the dragon says to press Enter or Esc first.
 - The dragon won't look at a list that doesn't balance, and that costs nothing. One that balances but is wrong loses the case.
 - Once a case is over, a wrong correction stays beside its entry, as in "630 → 360 ✗". With four rooms, a four-digit amount has no space before its ✗, so that both fit.
