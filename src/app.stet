@@ -88,14 +88,13 @@ pub fn App.has_list_waiting(self, number: CaseNumber) -> Bool {
 // The line as it's read, before anything that's known of its chest is taken into account.
 fn App.typed(self) -> Command? { @draft.command(@inquiry.list.size) }
 
-// What Enter would do. A recounted chest takes only its true contents, or the clerk's entry.
+// What Enter would do.
 pub fn App.command(self) -> Command? {
   command = try @typed()
   match command {
     :correct(chest, coins)
-      if @inquiry.known_contents(chest) is some(held)
-        and coins != held
-        and coins != @inquiry.ledger().entries[chest] => :ruled_out(chest, held)
+      if @inquiry.known_contents(chest) is some(held) and @inquiry.rules_out(chest, coins) =>
+        :ruled_out(chest, held)
     :impossible_amount(chest) if @inquiry.known_contents(chest) is some(held) =>
       :ruled_out(chest, held)
     else => command
@@ -145,6 +144,11 @@ fn App.correct(edit self, chest: Size, coins: Coins) {
 
   @inquiry.correct(chest, coins)
   @remark = speech.after_correction(@inquiry, chest, coins)
+}
+
+pub fn App.take_back(edit self) {
+  outcome = @inquiry.take_back()
+  @remark = speech.after_taking_back(@inquiry, outcome)
 }
 
 pub fn App.take_hint(edit self) {

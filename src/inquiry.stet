@@ -18,16 +18,25 @@ pub type Recount =
   | already_counted(Coins)
   | out_of_patience
 
+// A change that the player made to a chest, which had this amount just before.
+pub data Correction { chest: Size, before: Coins }
+
+// `struck_out` is the amount that the chest would have gone back to, if a recount has disproved it.
+pub data TakenBack { chest: Size, struck_out: Coins? }
+
 pub type Inquiry {
   mystery: Mystery,
   // The clerk's list, with the player's corrections.
   pub readonly list: Hoard,
+  // The corrections that can be taken back, with the latest last.
+  pub readonly corrections: List<Correction> = [],
   pub readonly recounted: List<Size> = [],
   pub readonly dismissed: List<Size> = [],
   pub readonly hints: List<Hint> = [],
   pub readonly stage: Stage = :open,
 }
   claim @list.size == @mystery.truth.size
+  claim every made in @corrections { made.chest < @list.size }
   claim @recounted.size <= @mystery.recounts
   claim every chest in @recounted { chest < @list.size }
   claim every chest in @recounted { @recounted.count(other => other == chest) == 1 }
@@ -204,6 +213,11 @@ pub fn Inquiry.known_contents(self, chest: Size) -> Coins? {
   if @recounted.has(chest) { @mystery.truth[chest] } else { none }
 }
 
+// A recounted chest takes only its true contents, or the clerk's entry.
+pub fn Inquiry.rules_out(self, chest: Size, coins: Coins) -> Bool {
+  @known_contents(chest) is some(held) and coins != held and coins != @mystery.ledger.entries[chest]
+}
+
 // The hoards that fit all that the player has been told.
 pub fn Inquiry.explanations(self) -> List<Hoard> {
   claim every hoard: Hoard { result.has(hoard) == still_explains(self, hoard) }
@@ -324,9 +338,21 @@ pub fn Inquiry.correct(edit self, chest: Size, coins: Coins) {
 
   // It changes just this chest, to just this amount.
   claim @list == (old @list).with_item_at(chest, coins)
-  claim identical(self, Inquiry { ..old self, list: @list })
+  claim identical(self, Inquiry { ..old self, list: @list, corrections: @corrections })
 
-  @list[chest] = coins
+  before = replace(edit @list[chest], coins)
+  if before != coins { @corrections.push(Correction { chest, before }) }
+}
+
+// Takes back the latest correction, if there is one. An amount that a recount has since disproved
+// doesn't come back, and the clerk's entry takes its place.
+pub fn Inquiry.take_back(edit self) -> TakenBack? {
+  require @stage is :open
+
+  Correction { chest, before } = try @corrections.pop()
+  is_disproved = @rules_out(chest, before)
+  @list[chest] = if is_disproved { @mystery.ledger.entries[chest] } else { before }
+  TakenBack { chest, struck_out: if is_disproved { before } else { none } }
 }
 
 pub fn Inquiry.is_corrected(self, chest: Size) -> Bool {

@@ -1,6 +1,6 @@
 // What the dragon says.
 import ./hints { Hint }
-import ./inquiry { Inquiry, Recount }
+import ./inquiry { Inquiry, Recount, TakenBack }
 import ./ledger { Ledger }
 import ./levels { Level }
 import ./slips { Coins }
@@ -42,10 +42,25 @@ pub fn after_correction(inquiry: Inquiry, chest: Size, coins: Coins) -> Text {
     "Chest {chest + 1} is back as the clerk wrote it."
   }
 
-  if inquiry.is_balanced() {
-    "{said} It all balances now, but is it true? Press s to show me. You get one try."
+  "{said} {balance(inquiry)}"
+}
+
+pub fn after_taking_back(inquiry: Inquiry, outcome: TakenBack?) -> Text {
+  TakenBack { chest, struck_out } = outcome else return "There's nothing to take back."
+  reason = if struck_out is some(amount) {
+    ", since my recount disproved your {amount}"
   } else {
-    "{said} The sums don't all agree yet."
+    ""
+  }
+
+  "Chest {chest + 1} is back to {inquiry.list[chest]}{reason}. {balance(inquiry)}"
+}
+
+fn balance(inquiry: Inquiry) -> Text {
+  if inquiry.is_balanced() {
+    "It all balances now, but is it true? Press s to show me. You get one try."
+  } else {
+    "The sums don't all agree yet."
   }
 }
 

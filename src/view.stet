@@ -98,6 +98,7 @@ fn notes(app: App) {
 fn open_case(edit app: App) {
   prompt(edit app)
   if ui.is_pressed(:char('s'), help: "show the dragon") { app.present() }
+  if ui.is_pressed(:char('u'), help: "take back") { app.take_back() }
   if ui.is_pressed(:char('h'), help: "hint") { app.take_hint() }
   if ui.is_pressed(:char('g'), help: "give up") { app.question = :give_up }
 }

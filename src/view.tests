@@ -279,7 +279,7 @@ test "no keys break the game, or push anything off the screen" (
   steps: List<Step>,
 ) {
   var player = Player(case_number, seed: seed)
-  keys = "0159= \r\x7f\x1bshgnyb?".char_list()
+  keys = "0159= \r\x7f\x1bsuhgnyb?".char_list()
   for step in steps.first_items(25) {
     screen = player.press(match step {
       :key(choice) => "{keys[choice % keys.size]}"
