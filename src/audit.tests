@@ -13,6 +13,8 @@ type Auditor {
   // All that the player could still believe, by the detective's brute force.
   theories: List<Theory>,
   corrections: Map<Int, Int> = Map(),
+  // Each chest that he has changed and not taken back, with the amount that it had before.
+  changes: List<(Int, Int)> = [],
   recounted: Set<Int> = Set(),
   cleared: Set<Int> = Set(),
   hints_heard: Set<Text> = Set(),
@@ -40,6 +42,12 @@ fn Auditor.recounts_left(self) -> Int { @opening.recounts - @recounted.size }
 
 // How far the mistakes that remain in these lines throw their sum off.
 fn Auditor.error_in(self, lines: [Line]) -> Int { lines.sum(line => @listed(line) - @coins(line)) }
+
+fn Auditor.is_balanced(self) -> Bool {
+  lines = @opening.lines
+  @error_in(lines) == 0
+    and @opening.tallies.all((room, _) => @error_in(lines.filter(line => line.room == room)) == 0)
+}
 
 fn gap_text(gap: Int) -> Text {
   if gap == 0 { "0 ✓" } else if gap > 0 { "+{gap}" } else { "{gap}" }
@@ -118,10 +126,16 @@ fn Auditor.recount(edit self, number: Int) {
   @check(screen)
 }
 
+fn Auditor.write_down(edit self, number: Int, coins: Int) {
+  before = @listed(@line(number))
+  if coins != before { @changes.push((number, before)) }
+  @corrections[number] = coins
+}
+
 fn Auditor.correct(edit self, number: Int, coins: Int) {
   held = @coins(@line(number))
   is_refused = @recounted.has(number) and coins != held and coins != @line(number).entry
-  if not is_refused { @corrections[number] = coins }
+  if not is_refused { @write_down(number, coins) }
   expect @player.press("{number}={coins}").contains("holds {held}, so he'll refuse") == is_refused
   screen = @player.press("\r")
   expect read_scene(screen).remark.contains("myself, and it holds {held}.") == is_refused
@@ -129,8 +143,26 @@ fn Auditor.correct(edit self, number: Int, coins: Int) {
 }
 
 fn Auditor.restore(edit self, number: Int) {
-  _ = @corrections.swap_remove(number)
+  @write_down(number, @line(number).entry)
   screen = @player.press("{number}=\r")
+  @check(screen)
+}
+
+fn Auditor.take_back(edit self) {
+  screen = @player.press("u")
+  remark = read_scene(screen).remark
+  if @changes.pop() is some((number, before)) {
+    line = copy @line(number)
+    is_disproved = @recounted.has(number) and before != @coins(line)
+    @corrections[number] = if is_disproved { line.entry } else { before }
+    expect number_near(remark, "Chest", 1) == number
+      and number_near(remark, "to", 1) == @listed(line)
+    expect remark.contains("disproved your {before}.") == (@listed(line) != before)
+    expect remark.contains(if @is_balanced() { "It all balances" } else { "don't all agree" })
+  } else {
+    expect remark == "There's nothing to take back."
+  }
+
   @check(screen)
 }
 
@@ -271,9 +303,7 @@ fn Auditor.show_list(edit self) -> Bool {
   expect remark.contains("you guessed") == (is_won and is_guess)
   if is_won { expect chests_named(remark) == chests_in_doubt(@theories) }
 
-  lines = @opening.lines
-  is_balanced = @error_in(lines) == 0
-    and @opening.tallies.all((room, _) => @error_in(lines.filter(line => line.room == room)) == 0)
+  is_balanced = @is_balanced()
   expect screen.contains("The dragon smolders.") == (is_balanced and not is_won)
   @is_over = is_balanced
   @check(screen)
@@ -293,6 +323,7 @@ type Move =
   | recount(u8)
   | correct(u8, Amount)
   | restore(u8)
+  | take_back
   | test_guess(u8, Amount)
   | expose(u8)
   | mend(u8)
@@ -308,6 +339,7 @@ fn Auditor.make(edit self, move: Move) {
     :recount(choice) => @recount(@chest(choice))
     :correct(choice, coins) => @correct(@chest(choice), coins)
     :restore(choice) => @restore(@chest(choice))
+    :take_back => @take_back()
     :test_guess(choice, coins) => {
       @correct(@chest(choice), coins)
       @recount(@chest(choice))
@@ -340,6 +372,8 @@ test "a chest's corrections and its recount agree with the books, in any order" 
       none => auditor.recount(number)
     }
   }
+
+  for _ in 0..3 { auditor.take_back() }
 }
 
 test "sums and gaps of every length can be read" {
@@ -358,6 +392,18 @@ test "the screen agrees with the auditor's books, and only a right list wins" (
   for move in moves { auditor.make(move) }
   _ = auditor.show_list()
   if not auditor.is_over { auditor.give_up() }
+}
+
+test "taking everything back ends at the clerk's list, whatever was played" (
+  case_number: CaseNumber,
+  seed: u16,
+  moves: Moves,
+) {
+  var auditor = Auditor(case_number, seed)
+  for move in moves { auditor.make(move) }
+  while not auditor.changes.is_empty() { auditor.take_back() }
+  auditor.take_back()
+  expect read_scene(auditor.player.press("")).lines.all(line => line.amount() == line.entry)
 }
 
 test "wrong corrections of every length can be read once a case is over" {
