@@ -14,8 +14,8 @@ const signature = "The Dragon's Miscount\n"
 // The spare is kept out of the disk blocks that the record is written to.
 const block_size = 4096
 
-// A book with all seven cases waiting takes a few thousand bytes, so a file this large isn't one.
-const max_file_size = 1 << 20
+// A book may be of any size, but no move adds anything like this much to it.
+const max_growth = 1 << 19
 
 fn record_of(contents: [u8]) -> List<u8> {
   var record = copy signature.bytes
@@ -26,22 +26,25 @@ fn record_of(contents: [u8]) -> List<u8> {
 
 const header_size = signature.size + 8
 
-// The record that these bytes begin with, if it's whole.
-fn leading_record(stored: [u8]) -> [u8]? {
-  size = try stored.le32(signature.size)
-  record = try stored.slice(0, header_size + size)
+// The record that begins here, if it's whole. Its header comes first, so that a huge file that
+// isn't a book is never read.
+fn record_at(file: io.File, at: Size) -> List<u8>? {
+  header = try file.read_exact(at, header_size)
+  size = header_size + try header.le32(signature.size)
+  if not header.starts_with(signature) or size > file.size() - at { return none }
+  record = try file.read_exact(at, size)
   if record == record_of(record[header_size..]) { record } else { none }
 }
 
 // A file is just one record, except during a save. Then it has two halves of whole blocks, and the
 // second is for the spare.
-fn latest_record(stored: [u8]) -> [u8]? {
-  if stored.size % (2 * block_size) == 0 {
-    return leading_record(stored[stored.size / 2..]) else leading_record(stored)
-  }
-
-  record = try leading_record(stored)
-  if record.size == stored.size { record } else { none }
+fn latest_record(file: io.File) -> List<u8>? {
+  size = file.size()
+  has_halves = size % (2 * block_size) == 0
+  if has_halves and record_at(file, size / 2) is some(spare) { return spare }
+  record = try record_at(file, 0)
+  awaits_spare = has_halves and size / 2 - record.size <= max_growth
+  if record.size == size or awaits_spare { record } else { none }
 }
 
 // No other game can open the book until this is dropped.
@@ -79,17 +82,12 @@ fn can_be_read(path: Path) -> Bool {
   true
 }
 
-fn BookFile.read_stored(self) -> List<u8> {
-  @file.read_all(max_file_size) catch e {
-    fail if e.reason is :too_large { Trouble.damaged } else { Trouble.unreadable(e) }
-  }
+fn BookFile.read_record(self) -> List<u8> {
+  record = latest_record(@file) catch e { fail Trouble.unreadable(e) }
+  record else fail Trouble.damaged
 }
 
-pub fn BookFile.read(self) -> List<u8> {
-  stored = @read_stored()
-  record = latest_record(stored) else fail Trouble.damaged
-  record[header_size..]
-}
+pub fn BookFile.read(self) -> List<u8> { @read_record()[header_size..] }
 
 // Once this returns, the contents survive a kill or a power cut.
 pub fn BookFile.save(self, contents: [u8]) {
@@ -112,9 +110,8 @@ fn BookFile.fail_if_moved(self) {
 
 // Finishes or drops a save that was stopped partway, since its spare may be the only whole record.
 fn BookFile.clear_spare(self) {
-  stored = @read_stored()
-  record = latest_record(stored) else fail Trouble.damaged
-  if record.size < stored.size { @put_in_front(record) }
+  record = @read_record()
+  if record.size < @file.size() { @put_in_front(record) }
 }
 
 // The zeros before the spare claim the room that the record will need. So if the disk is full, it's

@@ -3,6 +3,8 @@ import system { FakeDisk }
 
 with Fs, Disk, FileInfo, FileControl = FakeDisk.new()
 
+const megabyte = 1 << 20
+
 // Any two sizes give contents that differ throughout.
 fn contents_of_size(size: Size) -> List<u8> {
   var rng = random.new(size)
@@ -18,7 +20,15 @@ fn read_again() -> List<u8> { BookFile.open("book").read() }
 
 test "a book gives back what was saved last, whatever its size" {
   book = new_book("first")
-  for size in [100, 5000, 2 * block_size - header_size, 0, block_size - header_size, 100] {
+  for size in [
+    100,
+    5000,
+    2 * block_size - header_size,
+    0,
+    block_size - header_size,
+    megabyte,
+    100,
+  ] {
     book.save(contents_of_size(size))
     expect book.read() == contents_of_size(size) and Fs.files.keys() == ["book"]
   }
@@ -50,7 +60,8 @@ test "a book that's cut short, added to or changed in any byte is damaged, and i
     expect_damaged(changed)
   }
 
-  expect_damaged(List.filled(max_file_size + 1, u8(0)))
+  expect_damaged(List.filled(megabyte + 1, u8(0)))
+  expect_damaged(record + List.filled(megabyte + 2 * block_size - record.size, u8(0)))
 }
 
 test "a save on a full disk leaves the file as it was" {
@@ -99,6 +110,11 @@ fn expect_old_or_new(after: List<u8>, changes: Int, seed: Int) {
 test "a power cut at any step of a save leaves the old contents or the new" {
   _ = new_book(contents_of_size(each(1500, 4500)))
   expect_old_or_new(contents_of_size(each(1400, 5000)), each(0..10), each(0..20))
+}
+
+test "so does a power cut while a very large book grows or shrinks" {
+  _ = new_book(contents_of_size(megabyte))
+  expect_old_or_new(contents_of_size(each(1400, megabyte + 5000)), each(0..10), each(0..2))
 }
 
 test "so does a power cut in one save after another" (seed: Int) {
