@@ -393,6 +393,8 @@ pub data SavedInquiry {
   chests: List<Chest>,
   plans: List<RoomPlan>,
   list: Hoard,
+  // Books that were saved before there was a u don't have these.
+  corrections: List<Correction> = [],
   recounted: List<Size>,
   dismissed: List<Size>,
   hints: List<Hint>,
@@ -405,6 +407,7 @@ pub fn Inquiry.saved(self) -> SavedInquiry {
     chests: @mystery.chests,
     plans: @mystery.plans(),
     list: @list,
+    corrections: @corrections,
     recounted: @recounted,
     dismissed: @dismissed,
     hints: @hints,
@@ -422,7 +425,7 @@ pub fn Inquiry.restore(level: Level, saved: SavedInquiry) -> Inquiry? {
 }
 
 fn resume(take mystery: Mystery, saved: SavedInquiry) -> Inquiry? {
-  SavedInquiry { list, recounted, dismissed, hints, stage, .. } = saved
+  SavedInquiry { list, corrections, recounted, dismissed, hints, stage, .. } = saved
   truth = mystery.truth
   entries = mystery.ledger.entries
   standing_hoards = mystery.explanations.filter(
@@ -430,6 +433,7 @@ fn resume(take mystery: Mystery, saved: SavedInquiry) -> Inquiry? {
   )
 
   keeps_the_rules = list.size == truth.size
+    and corrections.all(made => made.chest < list.size)
     and recounted.size <= mystery.recounts
     and recounted.all(chest => chest < list.size and recounted.count(other => other == chest) == 1)
     and recounted.all(
@@ -438,7 +442,7 @@ fn resume(take mystery: Mystery, saved: SavedInquiry) -> Inquiry? {
     and dismissed.all(chest => standing_hoards.all(hoard => hoard.get(chest) == entries.get(chest)))
     and (stage is not :won or list == truth)
   if keeps_the_rules {
-    Inquiry { mystery, list, recounted, dismissed, hints, stage }
+    Inquiry { mystery, list, corrections, recounted, dismissed, hints, stage }
   } else {
     none
   }

@@ -3,7 +3,7 @@
 import bytes
 import ./app { App, SavedGame }
 import ./casebook { CaseNumber, Casebook }
-import ./inquiry { Inquiry, SavedInquiry }
+import ./inquiry { Correction, Inquiry, SavedInquiry }
 import ./levels { levels }
 import ./mystery { Chest }
 import ./player { Player }
@@ -35,6 +35,11 @@ test "a case is refused if its moves break a rule" {
   expect is_case_refused((edit saved) => saved.recounted = [15])
   expect is_case_refused((edit saved) => saved.list[1] = 360)
   expect is_case_refused((edit saved) => saved.list.truncate(14))
+  expect is_case_refused((edit saved) => saved.corrections.push(Correction {
+    chest: 15,
+    before: 5,
+  }))
+
   expect is_case_refused((edit saved) => saved.dismissed.push(2))
   expect is_case_refused((edit saved) => saved.stage = :won)
 }
@@ -111,7 +116,15 @@ fn restarted(player: Player) -> Player {
   Player { ..Player(1), app: App.restore(saved) else panic("a game that was played is refused") }
 }
 
-type Move = recount(u8) | correct(u8, u8) | hint | guess | solve | give_up | go_to(CaseNumber)
+type Move =
+  | recount(u8)
+  | correct(u8, u8)
+  | take_back
+  | hint
+  | guess
+  | solve
+  | give_up
+  | go_to(CaseNumber)
 
 type Moves = List<Move> where it.size <= 20
 
@@ -128,6 +141,7 @@ test "a game that's restarted after every move plays just like one that never st
       _ if steady.app.inquiry.stage is not :open => "n"
       :recount(chest) => "{chest % 26}\r"
       :correct(chest, coins) => "{chest % 26}={coins}\r"
+      :take_back => "u"
       :hint => "h"
       :guess => "{steady.answer()}s"
       :solve => "{steady.sure_answer()}s"

@@ -35,8 +35,15 @@ fn Game.type_keys(self, keys: Str) {
 }
 
 fn Game.wait_for(edit self, text: Str) {
+  // The dragon's breath keeps the output coming, so no single read would time out.
+  deadline = Clock.monotonic() + 30s
   while not @screen.frame(0).text().contains(text) {
-    output = @next_output() catch _ { none }
+    output = if Clock.monotonic() < deadline {
+      @next_output() catch _ { none }
+    } else {
+      none
+    }
+
     _ = @screen.push(output else panic("it didn't show {text}, but {@screen.frame(0).text()}"))
   }
 }
@@ -61,12 +68,14 @@ fn main() {
   rival.wait_for("is in use by another game")
   if rival.exit_code() != 1 { panic("a second game wasn't refused") }
 
+  first.press("2=5\r", "→ 5")
   first.press("1\r", "Chest 1 holds")
   _ = Exec.signal(first.child, :kill, false)
   if first.exit_code() is not none { panic("it wasn't killed") }
 
   var resumed = Game.start()
   for kept in ["cleared", "Chest 1 holds", "1 recount left"] { resumed.wait_for(kept) }
+  resumed.press("u", "Chest 2 is back to")
   resumed.press("gy", "The dragon smolders.")
   resumed.type_keys("qy")
   if resumed.exit_code() != 0 { panic("it didn't end cleanly") }
