@@ -64,6 +64,7 @@ const rules: List<Text> = [
 const keys: List<(Text, Text)> = [
   ("7 Enter", "Have chest 7 recounted."),
   ("7=145 Enter", "Correct chest 7 to 145. Space does for =, and 7= undoes it."),
+  ("u", "Take back your last correction, then the one before. It's free."),
   ("s", "Show the dragon a list that balances. You get one try."),
   ("h", "Take a hint. The first costs a star, and so does the third."),
   ("b", "Open the book of best stars and waiting lists. A win unlocks"),
@@ -73,7 +74,6 @@ const keys: List<(Text, Text)> = [
 pub fn show_rules() {
   ui.column(padding: (1, 0), () => ui.text(rules[0]))
   show_traces()
-  ui.label("")
   ui.column(gap: 1, padding: (1, 0), () => {
     for paragraph in rules[1..] { ui.text(paragraph) }
   })

@@ -195,6 +195,12 @@ test "the rules explain luck and the book" {
   expect page.contains("except in practice.") and page.ends_with("back to the case")
 }
 
+test "the rules explain u" {
+  var player = Player(1)
+  page = player.press("?").words().list().join(" ")
+  expect page.contains(" u Take back your last correction, then the one before. It's free. s Show")
+}
+
 test "the rules say why 712 is dismissed, although 712 for 217 would leave just that gap" {
   var player = Player(2, seed: 5)
   screen = player.press("h")
