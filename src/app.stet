@@ -9,8 +9,8 @@ import ./casebook {
 import ./deal { deal }
 import ./draft { Command, Draft }
 import ./inquiry {
-  Inquiry, SavedInquiry, can_be_settled, has_exposed_mistake, has_one_explanation, is_list_right,
-  is_undecided, list_after_recount, may_list,
+  Correction, Inquiry, SavedInquiry, can_be_settled, has_exposed_mistake, has_one_explanation,
+  is_list_right, is_undecided, list_after_recount, may_list,
 }
 import ./levels { Level, levels }
 import ./slips { Coins }
@@ -62,6 +62,7 @@ spec fn is_as_left(left: Waiting, inquiry: Inquiry, remark: Str) -> Bool {
 pub spec fn has_fresh_case(app: App) -> Bool {
   app.inquiry.stage is :open
     and app.inquiry.list == app.inquiry.ledger().as_listed()
+    and app.inquiry.corrections.is_empty()
     and app.inquiry.hints.is_empty()
     and app.inquiry.recounts_left() == levels[app.case_number - 1].recounts
     and can_be_settled(app.inquiry)
@@ -124,6 +125,13 @@ pub fn App.enter(edit self) {
     else => old @inquiry.recounted
   }
 
+  // Just the lines that change an amount can be taken back, and no recount can.
+  claim @inquiry.corrections == match (old self).typed() {
+    some(:correct(chest, _) | :restore(chest)) if @inquiry.list != old @inquiry.list =>
+      old @inquiry.corrections + [Correction { chest, before: (old @inquiry.list)[chest] }]
+    else => old @inquiry.corrections
+  }
+
   command = @command() else return
   @draft = Draft.new()
   match command {
@@ -147,12 +155,54 @@ fn App.correct(edit self, chest: Size, coins: Coins) {
 }
 
 pub fn App.take_back(edit self) {
+  // The latest correction's chest goes back to what it had, unless a recount has disproved that.
+  claim if (old @inquiry.corrections).last() is some(made) {
+    coins = if may_list(old @inquiry, made.chest, made.before) {
+      made.before
+    } else {
+      @inquiry.ledger().entries[made.chest]
+    }
+
+    @inquiry.list == (old @inquiry.list).with_item_at(made.chest, coins)
+      and @inquiry.corrections + [made] == old @inquiry.corrections
+  } else {
+    identical(@inquiry, old @inquiry)
+  }
+
+  // It changes one chest at most, and never costs a star or a recount, or gives one back.
+  claim every one in 0..@inquiry.list.size {
+    every other in 0..one {
+      @inquiry.list[one] == (old @inquiry.list)[one]
+        or @inquiry.list[other] == (old @inquiry.list)[other]
+    }
+  }
+
+  claim @case_stars() == (old self).case_stars() and @inquiry.hints == old @inquiry.hints
+  claim @inquiry.recounts_left() == (old @inquiry).recounts_left()
+
+  // The typed line, the scores and the other cases stay as they are.
+  claim identical(self, App { ..old self, inquiry: @inquiry, remark: @remark })
+
   outcome = @inquiry.take_back()
   @remark = speech.after_taking_back(@inquiry, outcome)
 }
 
+// Straight after a correction, taking it back leaves the case just as it was. Only the prover uses
+// this.
+pub fn is_correction_undone(take app: App) -> ProofOnly<Bool> {
+  require app.typed() is some(:correct(_, _) | :restore(_))
+  claim result
+
+  before = app.inquiry
+  app.enter()
+  is_changed = app.inquiry.list != before.list
+  app.take_back()
+  proof_only(not is_changed or identical(app.inquiry, before))
+}
+
 pub fn App.take_hint(edit self) {
   claim @inquiry.list == old @inquiry.list and @inquiry.recounted == old @inquiry.recounted
+  claim @inquiry.corrections == old @inquiry.corrections
   claim @draft == old @draft and identical(@book, old @book)
 
   // Being reminded of what a recount found never costs a star, or marks anything on the board.
@@ -196,6 +246,7 @@ pub fn App.present(edit self) {
 
   claim (@inquiry.stage is :won) == (@draft.is_empty() and is_list_right(old @inquiry))
   claim @inquiry.list == old @inquiry.list and @inquiry.recounted == old @inquiry.recounted
+  claim @inquiry.corrections == old @inquiry.corrections
 
   // Guessing, however often, never takes a case's best above one star.
   claim every chest: Size {

@@ -152,6 +152,7 @@ pub spec fn may_list(inquiry: Inquiry, chest: Size, coins: Coins) -> Bool {
 pub fn Inquiry.new(take mystery: Mystery) -> Inquiry {
   claim identical(result.mystery, old mystery) and result.stage is :open
   claim result.list == result.ledger().as_listed() and result.hints.is_empty()
+  claim result.corrections.is_empty()
   claim result.recounts_left() == (old mystery).recounts and can_be_settled(result)
 
   // The gaps that the screen works out for a new case are those that were planted.
@@ -348,6 +349,8 @@ pub fn Inquiry.correct(edit self, chest: Size, coins: Coins) {
 // doesn't come back, and the clerk's entry takes its place.
 pub fn Inquiry.take_back(edit self) -> TakenBack? {
   require @stage is :open
+  claim identical(self, Inquiry { ..old self, list: @list, corrections: @corrections })
+  claim result?.chest == (old @corrections).last()?.chest
 
   Correction { chest, before } = try @corrections.pop()
   is_disproved = @rules_out(chest, before)
