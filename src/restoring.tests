@@ -116,6 +116,20 @@ fn restarted(player: Player) -> Player {
   Player { ..Player(1), app: App.restore(saved) else panic("a game that was played is refused") }
 }
 
+test "more than a megabyte of corrections can all be taken back after a restart" {
+  var saved = App.new(3, 1).saved()
+  saved.current.inquiry.corrections =
+    List.filled_by(300_000, at => Correction { chest: 0, before: 540 + at % 2 })
+  expect bytes.encode(saved).size > 1 << 20
+  var player = restarted(Player { ..Player(1), app: App.restore(saved) else panic("it's refused") })
+  for at in reverse 0..300_000 {
+    player.app.take_back()
+    expect player.app.inquiry.list[0] == 540 + at % 2
+  }
+
+  expect player.press("u").contains("nothing to take back")
+}
+
 type Move =
   | recount(u8)
   | correct(u8, u8)
