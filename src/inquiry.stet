@@ -340,6 +340,12 @@ pub fn Inquiry.correct(edit self, chest: Size, coins: Coins) {
   // It changes just this chest, to just this amount.
   claim @list == (old @list).with_item_at(chest, coins)
   claim identical(self, Inquiry { ..old self, list: @list, corrections: @corrections })
+  claim @corrections
+    == if @list == old @list {
+      old @corrections
+    } else {
+      old @corrections + [Correction { chest, before: (old @list)[chest] }]
+    }
 
   before = replace(edit @list[chest], coins)
   if before != coins { @corrections.push(Correction { chest, before }) }
