@@ -241,3 +241,11 @@ test "a move that can't be saved ends the game unseen, with the terminal put bac
     expect pane.frame(0).text().is_blank()
   })
 }
+
+test "a start with no terminal leaves no book, so the same command then works in one"
+    with scenarios {
+  scenarios.run(main.main, autostart: false, () => {
+    expect run_command("--book B --seed 3").exit_code == 1 and read_file_bytes("B") is none
+    expect press(start("--book B --seed 3"), "").contains("gap +270")
+  })
+}
