@@ -249,3 +249,36 @@ test "a start with no terminal leaves no book, so the same command then works in
     expect press(start("--book B --seed 3"), "").contains("gap +270")
   })
 }
+
+// The keys, the screen or both aren't a terminal's.
+fn start_without_terminal(arguments: Str) -> HostProcess {
+  match each(0..3) {
+    0 => start_command(arguments, piped_input: "1\r".bytes, has_terminal: true)
+    1 => start_command(arguments, has_piped_output: true, has_terminal: true)
+    else => start_command(arguments)
+  }
+}
+
+test "with no terminal, no file is made or changed, whatever the options" with scenarios {
+  scenarios.run(main.main, autostart: false, settings: ["HOME=/here"], () => {
+    kill(start("--book kept"))
+    _ = start("--book busy")
+    write_file("torn", "hello")
+    (arguments, code, message) = each(
+      ("", 1, "can't use the terminal"),
+      ("--seed 3", 1, "can't use the terminal"),
+      ("--book new", 1, "can't use the terminal"),
+      ("--book new --case 2", 1, "can't use the terminal"),
+      ("--book kept", 1, "can't use the terminal"),
+      ("--book kept --seed 3", 2, "exists already"),
+      ("--book busy", 1, "is in use"),
+      ("--book torn", 1, "is damaged"),
+    )
+
+    files = main_host().edit_disk(disk => copy disk.files)
+    game = start_without_terminal(arguments)
+    expect game.wait_for_exit(1s) == code
+    expect "{game.stderr()}{game.terminal_output()}".contains(message)
+    expect main_host().edit_disk(disk => copy disk.files) == files
+  })
+}
