@@ -52,4 +52,5 @@
 - A locked case is refused on the book's page, and the dragon's last words stay. `q` there asks whether to quit.
 - A book is damaged if it's empty, cut short, added to or changed. A save that was cut off by a kill or a power cut isn't damage: the game comes back from just before or just after that move, whose result I hadn't seen. So it does if the disk itself breaks partway through a save.
 - A book is in use under any of its names, links included. If it's removed or replaced during play, the next save fails.
+- With no terminal for the keys or for the screen, no book is made or changed. One that exists is still checked, and its own trouble is reported first.
 - With `--case` or `--seed`, anything that's at the book's name is refused with exit 2, even if it's damaged or in use. The book's folder is never made for me.

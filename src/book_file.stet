@@ -50,9 +50,14 @@ fn latest_record(file: io.File) -> List<u8>? {
 // No other game can open the book until this is dropped.
 pub type BookFile { path: Path, file: io.File }
 
+// Something has this name, though it may not be a book.
+pub fn exists(path: Path) -> Bool {
+  io.exists(path) catch e { fail Trouble.unreadable(e) }
+}
+
 // Makes a book with these contents. Returns false, and does nothing, if its name is taken.
 pub fn create(path: Path, contents: [u8]) -> Bool {
-  if (io.exists(path) catch e { fail Trouble.unreadable(e) }) { return false }
+  if exists(path) { return false }
   io.save_new(path, record_of(contents)) catch e {
     if e.reason is :exists { return false }
     fail Trouble.unmade(e)

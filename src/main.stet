@@ -70,6 +70,10 @@ fn run_on_screen(edit sitting: Sitting, book: BookFile?) -> ui.Ending {
   ending
 }
 
+fn has_terminal() -> Bool {
+  Terminal.is_terminal(:input) and Terminal.is_terminal(:output)
+}
+
 // Returns the exit code. Practice has no book.
 fn play(take app: App, book: BookFile?) -> u8 {
   var sitting = Sitting { app }
@@ -85,6 +89,10 @@ fn play(take app: App, book: BookFile?) -> u8 {
 }
 
 fn play_book(path: Path, options: Options) -> u8 {
+  if not has_terminal() and not book_file.exists(path) {
+    return io.report(1, "miscount: can't use the terminal: {terminal.NoTerminal {}}")
+  }
+
   is_new = book_file.create(path, bytes.encode(new_game(options).saved()))
   if options.asks_for_new_game() and not is_new {
     return io.report(
