@@ -282,3 +282,45 @@ test "with no terminal, no file is made or changed, whatever the options" with s
     expect main_host().edit_disk(disk => copy disk.files) == files
   })
 }
+
+fn stored_book() -> List<u8> { read_file_bytes("B") else panic("there's no book") }
+
+// Begins B, and leaves it as a kill would after this many of the disk's changes for a move.
+fn cut_off_save(move: Str, changes: Int) {
+  game = start("--book B --seed 3")
+  main_host().edit_disk(disk => disk.snapshot_at = changes)
+  _ = press(game, move)
+  kill(game)
+  if main_host().edit_disk(disk => disk.has_snapshot()) {
+    write_file("B", main_host().edit_disk(disk => copy disk.at_snapshot().files["B"]))
+  }
+}
+
+fn expect_damaged_or_showing(stored: [u8], seen: Str) {
+  write_file("B", stored)
+  game = start("--book B")
+  if game.exit_code() is none {
+    expect press(game, "") == seen
+    kill(game)
+  } else {
+    expect_exit(game, 1, "the book B is damaged")
+    expect stored_book() == stored
+  }
+}
+
+test "a recount that's first seen at a restart isn't given back when a byte changes"
+    with scenarios {
+  scenarios.run(main.main, autostart: false, () => {
+    cut_off_save("1\r", changes: 4)
+    game = start("--book B")
+    seen = press(game, "")
+    expect seen.contains("540 is 270!") and seen.contains("1 recount left")
+    game.type_text("qy")
+    expect game.wait_for_exit(1s) == 0
+
+    var changed = stored_book()
+    changed.grow_to(4201, 0)
+    changed[4200] = 'x'
+    expect_damaged_or_showing(changed, seen)
+  })
+}
