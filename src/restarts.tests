@@ -324,3 +324,24 @@ test "a recount that's first seen at a restart isn't given back when a byte chan
     expect_damaged_or_showing(changed, seen)
   })
 }
+
+test "wherever a save was cut off, no damage takes back what the next start showed" with scenarios {
+  scenarios.run(main.main, autostart: false, () => {
+    kill(start("--book fresh --seed 3"))
+    old_size = (read_file_bytes("fresh") else panic("there's no book")).size
+
+    cut_off_save(each("1\r", "h"), changes: each(0..=7))
+    game = start("--book B")
+    seen = press(game, "")
+    kill(game)
+
+    stored = stored_book()
+    for at in [0, 100, old_size, stored.size / 2, stored.size / 2 + 100, stored.size - 1] {
+      if at >= stored.size { continue }
+      expect_damaged_or_showing(stored[..at], seen)
+      var changed = copy stored
+      changed[at] ^= 1
+      expect_damaged_or_showing(changed, seen)
+    }
+  })
+}
