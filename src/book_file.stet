@@ -94,12 +94,23 @@ fn BookFile.read_record(self) -> List<u8> {
 
 pub fn BookFile.read(self) -> List<u8> { @read_record()[header_size..] }
 
+// Finishes or drops a save that was stopped partway. Call this before showing what was read, since
+// until then damage to the spare would bring back the older record.
+pub fn BookFile.settle(self) {
+  record = @read_record()
+  {
+    if record.size < @file.size() { @put_in_front(record) }
+  } catch e {
+    fail Trouble.unsaved(e)
+  }
+}
+
 // Once this returns, the contents survive a kill or a power cut.
 pub fn BookFile.save(self, contents: [u8]) {
   record = record_of(contents)
   {
     @fail_if_moved()
-    @clear_spare()
+    @settle()
     @add_spare(record)
     @put_in_front(record)
   } catch io.Error(e) {
@@ -111,12 +122,6 @@ pub fn BookFile.save(self, contents: [u8]) {
 fn BookFile.fail_if_moved(self) {
   named = io.stat(@path) else fail @file.error(:missing)
   if not named.is_same_file(@file.stat()) { fail @file.error(:changed) }
-}
-
-// Finishes or drops a save that was stopped partway, since its spare may be the only whole record.
-fn BookFile.clear_spare(self) {
-  record = @read_record()
-  if record.size < @file.size() { @put_in_front(record) }
 }
 
 // The zeros before the spare claim the room that the record will need. So if the disk is full, it's

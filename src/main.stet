@@ -104,6 +104,7 @@ fn play_book(path: Path, options: Options) -> u8 {
   book = BookFile.open(path)
   saved = bytes.try_decode<SavedGame>(book.read()) else fail Trouble.damaged
   app = App.restore(saved) else fail Trouble.damaged
+  if has_terminal() { book.settle() }
   play(app, take book)
 }
 

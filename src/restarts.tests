@@ -1,5 +1,6 @@
 // These tests run main several times, on a simulated machine whose files last between runs.
 import codec
+import crc { crc32 }
 import extra/tui
 import server/scenarios {
   HostProcess, main_host, read_file_bytes, run_command, set_disk_fault, start_command, write_file,
@@ -261,7 +262,7 @@ fn start_without_terminal(arguments: Str) -> HostProcess {
 
 test "with no terminal, no file is made or changed, whatever the options" with scenarios {
   scenarios.run(main.main, autostart: false, settings: ["HOME=/here"], () => {
-    kill(start("--book kept"))
+    cut_off_save("1\r", changes: 4)
     _ = start("--book busy")
     write_file("torn", "hello")
     (arguments, code, message) = each(
@@ -269,8 +270,8 @@ test "with no terminal, no file is made or changed, whatever the options" with s
       ("--seed 3", 1, "can't use the terminal"),
       ("--book new", 1, "can't use the terminal"),
       ("--book new --case 2", 1, "can't use the terminal"),
-      ("--book kept", 1, "can't use the terminal"),
-      ("--book kept --seed 3", 2, "exists already"),
+      ("--book B", 1, "can't use the terminal"),
+      ("--book B --seed 3", 2, "exists already"),
       ("--book busy", 1, "is in use"),
       ("--book torn", 1, "is damaged"),
     )
@@ -343,5 +344,32 @@ test "wherever a save was cut off, no damage takes back what the next start show
       changed[at] ^= 1
       expect_damaged_or_showing(changed, seen)
     }
+  })
+}
+
+test "a start that can't finish a cut-off save doesn't show its move" with scenarios {
+  scenarios.run(main.main, autostart: false, () => {
+    cut_off_save("1\r", changes: 4)
+    main_host().edit_disk(disk => disk.failing_changes = [each(0..5)])
+    game = start("--book B")
+    expect_exit(game, 1, "the book B can't be saved")
+    expect not game.terminal_output().contains("270")
+    expect press(start("--book B"), "").contains("540 is 270!")
+  })
+}
+
+test "a cut-off save isn't finished if its game is refused" with scenarios {
+  scenarios.run(main.main, autostart: false, () => {
+    cut_off_save("1\r", changes: 4)
+
+    // This spare has the right checksum, but holds no game.
+    var stored = concat([stored_book()[..4096], "The Dragon's Miscount\n"])
+    stored.put_le32(5)
+    stored.put_le32(crc32(0, "hello"))
+    stored.extend("hello")
+    stored.grow_to(8192, 0)
+    write_file("B", stored)
+    expect_exit(start("--book B"), 1, "the book B is damaged")
+    expect stored_book() == stored
   })
 }
