@@ -373,3 +373,36 @@ test "a cut-off save isn't finished if its game is refused" with scenarios {
     expect stored_book() == stored
   })
 }
+
+test "a book that's copied over the one in play ends the game, and keeps its stars" with scenarios {
+  scenarios.run(main.main, autostart: false, () => {
+    winner = start("--book A --seed 3")
+    winner.type_text("1\r1=270\rsqy")
+    expect winner.wait_for_exit(1s) == 0
+    backup = read_file_bytes("A") else panic("there's no book")
+
+    game = start("--book B --seed 3")
+    write_file("B", backup)
+    game.type_text("2=360\r")
+    expect_exit(game, 1, "the book B can't be saved")
+    expect stored_book() == backup and press(start("--book B"), "").lines()[0].contains("★ 3")
+  })
+}
+
+test "making a backup or touching the book stops nothing, but restoring it does" with scenarios {
+  scenarios.run(main.main, autostart: false, () => {
+    game = start("--book B --seed 3")
+    _ = press(game, "2=100\r")
+    backup = stored_book()
+    write_file("B", backup)  // This changes only its times.
+    expect press(game, "u").contains("Chest 2 is back to 630")
+    expect press(game, "2=200\r").contains("630 → 200")
+
+    write_file("B", backup)
+    game.type_text("1\r")
+    expect_exit(game, 1, "the book B can't be saved")
+    expect not game.terminal_output().contains("holds 270")
+    reopened = press(start("--book B"), "")
+    expect reopened.contains("630 → 100") and reopened.contains("2 recounts left")
+  })
+}
