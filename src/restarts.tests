@@ -406,3 +406,56 @@ test "making a backup or touching the book stops nothing, but restoring it does"
     expect reopened.contains("630 → 100") and reopened.contains("2 recounts left")
   })
 }
+
+// What another program might do to the book in play, without replacing the file.
+type Meddling =
+  | rewrite
+  | flip_bit(at: u16)
+  | cut(at: u16)
+  | empty
+  | append(List<u8>)
+  | pad_like_a_save
+  | add_spare
+  | restore_backup
+
+fn meddled_with(stored: [u8], meddling: Meddling, backup: [u8]) -> List<u8> {
+  var changed = copy stored
+  match meddling {
+    :rewrite => {}
+    :flip_bit(at) => changed[at % stored.size] ^= 1
+    :cut(at) => changed.truncate(at % stored.size)
+    :empty => changed.clear()
+    :append(more) => changed.extend(more)
+    :pad_like_a_save => changed.grow_to(8192, 0)
+    :add_spare => {
+      changed.grow_to(4096, 0)
+      changed = changed + changed
+    }
+    :restore_backup => changed = backup
+  }
+
+  changed
+}
+
+test "a move is saved only if the book is just as the game left it" (
+  meddling: Meddling,
+  has_played: Bool,
+  choice: u8,
+) with scenarios {
+  scenarios.run(main.main, autostart: false, () => {
+    game = start("--book B --seed 3 --case 2")
+    backup = stored_book()
+    if has_played { _ = press(game, "2=100\r") }
+    stored = stored_book()
+    changed = meddled_with(stored, meddling, backup)
+    write_file("B", changed)
+
+    _ = press(game, ["1\r", "1=5\r", "u", "h", "s", "gy", "b1"][choice % 7])
+    if changed == stored {
+      expect game.exit_code() is none and stored_book() != stored
+    } else {
+      expect_exit(game, 1, "the book B can't be saved")
+      expect stored_book() == changed
+    }
+  })
+}
