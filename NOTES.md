@@ -17,7 +17,7 @@
 11. A case that's read from a book keeps every rule in this list, or the book is refused.
 12. Straight after a correction, `u` leaves the list just as it was before it.
 13. `u` changes one chest at most, and never costs a star or a recount.
-14. Damage never gives back a move that I've seen.
+14. A save never overwrites a book that was changed beforehand, and damage never gives back a move that I've seen.
 
 ## Other rules
 - A chest can "still explain the difference" if it's wrong in some hoard that fits all that the player has been told: the total, the room tallies, the number of mistakes and the recounts. So a hint may dismiss an entry that fits the overall gap alone, if a tally rules it out.
@@ -53,6 +53,6 @@
 - A locked case is refused on the book's page, and the dragon's last words stay. `q` there asks whether to quit.
 - A book is damaged if it's empty, cut short, added to or changed. A save that was cut off by a kill or a power cut isn't damage: the game comes back from just before or just after that move, whose result I hadn't seen. So it does if the disk itself breaks partway through a save.
 - Once I've seen a move's result, even at a restart, a book that's then changed or cut short is refused as damaged, or opens with that move. So a start finishes a cut-off save before it shows anything, and ends with "can't be saved" if it can't. A refused book is left as it is.
-- A book is in use under any of its names, links included. If it's removed or replaced during play, the next save fails.
+- A book is in use under any of its names, links included. If it's removed, replaced or changed in any byte during play, the next save fails, with its move unseen and the file left as it is. Reading or touching it stops nothing.
 - With no terminal for the keys or for the screen, no book is made or changed. One that exists is still checked, and its own trouble is reported first.
 - With `--case` or `--seed`, anything that's at the book's name is refused with exit 2, even if it's damaged or in use. The book's folder is never made for me.

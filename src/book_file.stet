@@ -105,12 +105,13 @@ pub fn BookFile.settle(self) {
   }
 }
 
-// Once this returns, the contents survive a kill or a power cut.
-pub fn BookFile.save(self, contents: [u8]) {
+// Fails, and writes nothing, unless the book is settled and still has the `previous` contents. Once
+// this returns, the new contents survive a kill or a power cut.
+pub fn BookFile.save(self, previous: [u8], contents: [u8]) {
   record = record_of(contents)
   {
     @fail_if_moved()
-    @settle()
+    @fail_if_changed(record_of(previous))
     @add_spare(record)
     @put_in_front(record)
   } catch io.Error(e) {
@@ -122,6 +123,13 @@ pub fn BookFile.save(self, contents: [u8]) {
 fn BookFile.fail_if_moved(self) {
   named = io.stat(@path) else fail @file.error(:missing)
   if not named.is_same_file(@file.stat()) { fail @file.error(:changed) }
+}
+
+// The lock doesn't stop other programs, and a file's times don't tell whether its bytes changed.
+fn BookFile.fail_if_changed(self, record: [u8]) {
+  if @file.size() != record.size or @file.read_exact(0, record.size) != record {
+    fail @file.error(:changed)
+  }
 }
 
 // The zeros before the spare claim the room that the record will need. So if the disk is full, it's

@@ -29,7 +29,7 @@ test "a book gives back what was saved last, whatever its size" {
     megabyte,
     100,
   ] {
-    book.save(contents_of_size(size))
+    book.save(book.read(), contents_of_size(size))
     expect book.read() == contents_of_size(size) and Fs.files.keys() == ["book"]
   }
 }
@@ -37,7 +37,7 @@ test "a book gives back what was saved last, whatever its size" {
 test "a book isn't made twice, and is in use until it's closed" {
   book = new_book("first")
   expect not create("book", "second")
-  book.save("third")
+  book.save("first", "third")
   expect BookFile.open("./book") fails :in_use
   _ = take book
   expect read_again() == "third".bytes
@@ -46,7 +46,12 @@ test "a book isn't made twice, and is in use until it's closed" {
 fn expect_damaged(stored: List<u8>) {
   Fs.files["book"] = stored
   expect read_again() fails :damaged
-  expect BookFile.open("book").save("new") fails :damaged
+  expect BookFile.open("book").settle() fails :damaged
+  expect BookFile.open("book").save(contents_of_size(40), "new") fails :unsaved(io.Error {
+    reason: :changed,
+    ..,
+  })
+
   expect io.read("book") == stored
 }
 
@@ -67,22 +72,30 @@ test "a book that's cut short, added to or changed in any byte is damaged, and i
 test "a save on a full disk leaves the file as it was" {
   book = new_book("first")
   Fs.free_bytes = each(0, 100, 6000, 9000)
-  expect book.save(contents_of_size(5000)) fails :unsaved(io.Error { reason: :full, .. })
+  expect book.save("first", contents_of_size(5000)) fails :unsaved(io.Error { reason: :full, .. })
   expect io.read("book") == record_of("first")
 }
 
 test "a save fails if the book has been removed or replaced" {
   book = new_book("first")
   io.remove("book")
-  expect book.save("second") fails :unsaved(io.Error { reason: :missing, .. })
+  expect book.save("first", "second") fails :unsaved(io.Error { reason: :missing, .. })
   io.save("book", "other")
-  expect book.save("second") fails :unsaved(io.Error { reason: :changed, .. })
+  expect book.save("first", "second") fails :unsaved(io.Error { reason: :changed, .. })
   expect io.read("book") == "other".bytes
 }
 
-// Returns whether the save succeeded.
+// Opens the book as a game does, and returns whether a save succeeded.
 fn try_to_save(contents: [u8]) -> Bool {
-  BookFile.open("book").save(contents) catch _ { return false }
+  {
+    book = BookFile.open("book")
+    previous = book.read()
+    book.settle()
+    book.save(previous, contents)
+  } catch _ {
+    return false
+  }
+
   true
 }
 

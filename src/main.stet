@@ -31,8 +31,14 @@ fn Options.asks_for_new_game(self) -> Bool { @case is not none or @seed is not n
 // How long the program has to finish after a signal such as SIGTERM.
 const time_to_stop = 5s
 
-// `trouble` is the failed save that ended the game, if any.
-data Sitting { app: App, trouble: Trouble? = none }
+data Sitting {
+  app: App,
+  // What this game last read from its book or saved there. Encoding `app` wouldn't always give
+  // that, since an older release may have written it.
+  stored: List<u8> = [],
+  // The failed save that ended the game, if any.
+  trouble: Trouble? = none,
+}
 
 // Runs the view once, and saves whatever that changed. Nothing is painted until this has returned,
 // so a move that can't be saved is taken back unseen.
@@ -43,10 +49,13 @@ fn show_and_save(edit sitting: Sitting, book: BookFile) {
   if after == bytes.encode(before.saved()) { return }
 
   // A signal lets the save finish.
-  as_cleanup(() => book.save(after)) catch trouble {
-    sitting = Sitting { app: before, trouble }
+  as_cleanup(() => book.save(sitting.stored, after)) catch trouble {
+    sitting = Sitting { ..sitting, app: before, trouble }
     ui.quit()
+    return
   }
+
+  sitting.stored = after
 }
 
 // Takes over the terminal, runs the view until it ends, and then puts the terminal back.
@@ -75,8 +84,7 @@ fn has_terminal() -> Bool {
 }
 
 // Returns the exit code. Practice has no book.
-fn play(take app: App, book: BookFile?) -> u8 {
-  var sitting = Sitting { app }
+fn play(take sitting: Sitting, book: BookFile?) -> u8 {
   ending = run_on_screen(edit sitting, book) catch e {
     return io.report(1, "miscount: can't use the terminal: {e}")
   }
@@ -102,10 +110,11 @@ fn play_book(path: Path, options: Options) -> u8 {
   }
 
   book = BookFile.open(path)
-  saved = bytes.try_decode<SavedGame>(book.read()) else fail Trouble.damaged
+  stored = book.read()
+  saved = bytes.try_decode<SavedGame>(stored) else fail Trouble.damaged
   app = App.restore(saved) else fail Trouble.damaged
   if has_terminal() { book.settle() }
-  play(app, take book)
+  play(Sitting { app, stored }, take book)
 }
 
 fn new_game(options: Options) -> App {
@@ -128,7 +137,10 @@ fn complaint(trouble: Trouble) -> LogLine {
 
 pub fn main() -> u8 {
   options = cli.read<Options>("miscount") catch e { return cli.report(e) }
-  if options.book is none and options.asks_for_new_game() { return play(new_game(options), none) }
+  if options.book is none and options.asks_for_new_game() {
+    return play(Sitting { app: new_game(options) }, none)
+  }
+
   path = options.book?.path()
     else home_book()
     else return io.report(
