@@ -248,6 +248,9 @@ pub fn App.present(edit self) {
   claim @inquiry.list == old @inquiry.list and @inquiry.recounted == old @inquiry.recounted
   claim @inquiry.corrections == old @inquiry.corrections
 
+  // Showing a list that a recount has disproved changes nothing but the dragon's words.
+  claim if has_exposed_mistake(old @inquiry) { identical(self, App { ..old self, remark: @remark }) }
+
   // Guessing, however often, never takes a case's best above one star.
   claim every chest: Size {
     if is_undecided(old @inquiry, chest) {

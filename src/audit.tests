@@ -49,6 +49,11 @@ fn Auditor.is_balanced(self) -> Bool {
     and @opening.tallies.all((room, _) => @error_in(lines.filter(line => line.room == room)) == 0)
 }
 
+// The chests that a recount has shown to be wrong, and that he hasn't put right.
+fn Auditor.exposed(self) -> List<Int> {
+  @recounted.keys().filter(number => @listed(@line(number)) != @coins(@line(number)))
+}
+
 fn gap_text(gap: Int) -> Text {
   if gap == 0 { "0 ✓" } else if gap > 0 { "+{gap}" } else { "{gap}" }
 }
@@ -110,6 +115,12 @@ fn Auditor.check(self, screen: Str) {
   expect scene.recounts == @recounts_left() and scene.mistakes == @truth.size
   expect scene.lines == @opening.lines.map(line => Line { ..line, mark: @expected_mark(line) })
   expect not screen.contains("…")
+
+  // The dragon invites only a list that could win, and otherwise says what's still wrong with it.
+  if scene.remark.contains("Press s") { expect @is_balanced() and @exposed().is_empty() }
+  if scene.remark.contains("balances") and @exposed().min() is some(number) {
+    expect scene.remark.contains("Type {number}={@coins(@line(number))} ")
+  }
 }
 
 fn Auditor.recount(edit self, number: Int) {
@@ -210,7 +221,7 @@ fn Auditor.take_hint(edit self) -> Advice {
   screen = @player.press("h")
   remark = read_scene(screen).remark
   advice = understand(remark)
-  exposed = @recounted.keys().filter(number => @listed(@line(number)) != @coins(@line(number)))
+  exposed = @exposed()
   if exposed.min() is some(lowest) {
     expect advice == :reminder(lowest)
   } else {
@@ -303,9 +314,12 @@ fn Auditor.show_list(edit self) -> Bool {
   expect remark.contains("you guessed") == (is_won and is_guess)
   if is_won { expect chests_named(remark) == chests_in_doubt(@theories) }
 
-  is_balanced = @is_balanced()
-  expect screen.contains("The dragon smolders.") == (is_balanced and not is_won)
-  @is_over = is_balanced
+  @is_over = @is_balanced() and @exposed().is_empty()
+  expect screen.contains("The dragon smolders.") == (@is_over and not is_won)
+  if @is_balanced() and @exposed().min() is some(number) {
+    expect understand(remark) == :reminder(number)
+  }
+
   @check(screen)
   is_won
 }
@@ -453,6 +467,22 @@ test "a list that fits any other explanation loses" {
   rival = auditor.theories.first_where(theory => theory != auditor.truth) else panic("no rival")
   for number, coins in copy rival { auditor.correct(number, coins) }
   expect not auditor.show_list() and auditor.player.app.inquiry.stage is :lost
+}
+
+test "a list that balances loses only if no recount has disproved it, whatever is played" (
+  case_number: CaseNumber,
+  seed: u16,
+  mistake: u8,
+  moves: Moves,
+) {
+  var auditor = Auditor(case_number, seed)
+  rivals = auditor.theories.filter(theory => theory != auditor.truth)
+  auditor.make(:expose(mistake))
+  for number, coins in rivals[seed % rivals.size] { auditor.correct(number, coins) }
+  kept = auditor.changes.size
+  for move in moves { auditor.make(move) }
+  while auditor.changes.size > kept { auditor.take_back() }
+  _ = auditor.show_list()
 }
 
 test "the first and third hints each cost a star" {
