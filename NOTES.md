@@ -18,6 +18,7 @@
 12. Straight after a correction, `u` leaves the list just as it was before it.
 13. `u` changes one chest at most, and never costs a star or a recount.
 14. A save never overwrites a book that was changed beforehand, and damage never gives back a move that I've seen.
+15. I can't lose by showing a list that a recount has already disproved.
 
 ## Other rules
 - A chest can "still explain the difference" if it's wrong in some hoard that fits all that the player has been told: the total, the room tallies, the number of mistakes and the recounts. So a hint may dismiss an entry that fits the overall gap alone, if a tally rules it out.
@@ -38,7 +39,8 @@
 - A correction that a recount has struck out still takes its turn at `u`, even if that changes no amount. So a recount never changes which chest the next `u` is about.
 - There's no limit on the corrections that can be taken back, and so none on a book's size.
 - While a line is typed but not entered, `s` doesn't show the list. The line stays, and the dragon says to press Enter or Esc first.
-- The dragon won't look at a list that doesn't balance, and that costs nothing. One that balances but is wrong loses the case.
+- The dragon won't look at a list that doesn't balance, and that costs nothing.
+- While the list balances but a recount has exposed a mistake that isn't put right, he never invites `s`. After a correction or `u`, he says what changed and that it balances, and then gives the reminder that `h` would. `s` gives that reminder too, at no cost. Any other wrong list that balances loses the case.
 - Once a case is over, a wrong correction stays beside its entry, as in "630 → 360 ✗". With four rooms, a four-digit amount has no space before its ✗, so that both fit.
 - A case that's lost or given up shows its answer, and its level is dealt again with new numbers.
 - While a recount has exposed a mistake that isn't put right, `h` only reminds the player of it: the chest, what it holds and what to type. With several, it takes the lowest number. A reminder clears no chest, and isn't counted as a hint.

@@ -249,7 +249,9 @@ pub fn App.present(edit self) {
   claim @inquiry.corrections == old @inquiry.corrections
 
   // Showing a list that a recount has disproved changes nothing but the dragon's words.
-  claim if has_exposed_mistake(old @inquiry) { identical(self, App { ..old self, remark: @remark }) }
+  claim if has_exposed_mistake(old @inquiry) {
+    identical(self, App { ..old self, remark: @remark })
+  }
 
   // Guessing, however often, never takes a case's best above one star.
   claim every chest: Size {
@@ -276,7 +278,7 @@ pub fn App.present(edit self) {
   if @inquiry.stage is :won { @book.record_win(@case_number, stars) }
   if @inquiry.stage is :lost { @book.record_loss(@case_number) }
   @remark = match @inquiry.stage {
-    :open => speech.unbalanced
+    :open => speech.turned_away(@inquiry)
     :won if @inquiry.takes_luck() => speech.guessed(@inquiry.undecided_chests())
     :won if @is_finished() => speech.last_case_won
     :won => speech.appeased

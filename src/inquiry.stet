@@ -1,7 +1,7 @@
 // A case as it's being played: the recounts, the corrections and the verdict. The truth is private
 // to this module, so the screen can show only what the player has earned.
 import ./deal { restore_deal }
-import ./hints { Hint, chests_in_doubt, is_warranted, next_hint }
+import ./hints { Hint, chests_in_doubt, is_warranted, next_hint, reminder }
 import ./ledger { Hoard, Ledger, Room, explains, held_in, scorched_gap_is_in_the_burnt_rooms }
 import ./levels { Level }
 import ./mystery { Chest, Mystery, RoomPlan, only_its_own_slip_fits, planted_effect, slips_add_up }
@@ -377,15 +377,16 @@ pub fn Inquiry.is_balanced(self) -> Bool {
   ledger.gap(@list) == 0 and ledger.rooms.all(room => room.gap(@list) is none | some(0))
 }
 
-// Shows the list to the dragon. He won't look at one that doesn't balance, and the case stays open.
-// Otherwise there's no second try, or guessing would take the place of recounts.
+// Shows the list to the dragon. He won't look at one that doesn't balance, or that a recount has
+// disproved, and the case stays open. Otherwise there's no second try, or guessing would take the
+// place of recounts.
 pub fn Inquiry.present(edit self) {
   require @stage is :open
   claim (@stage is :won) == (old @list == old @mystery.truth)
-  claim (@stage is :open) == not (old self).is_balanced()
+  claim (@stage is :open) == (not (old self).is_balanced() or has_exposed_mistake(old self))
   claim identical(self, Inquiry { ..old self, stage: @stage })
 
-  if @is_balanced() {
+  if @is_balanced() and reminder(self) is none {
     @stage = if @list == @mystery.truth { :won } else { :lost }
   }
 }

@@ -1,6 +1,8 @@
 // A list that balances, though a recount has exposed a mistake in it.
+import ./app { App }
 import ./detective { book_line, read_scene }
 import ./player { Player }
+import ./speech
 
 fn Player.hear(edit self, keys: Str) -> Text { read_scene(@press(keys)).remark }
 
@@ -40,4 +42,22 @@ test "a typed line or a list that doesn't balance is answered before any reminde
   expect player.hear("1\r3=31\r") == "So chest 3 holds 31, you say. The sums don't all agree yet."
   expect player.hear("s").contains("doesn't even add up")
   expect player.hear("3=30\r2s").contains("Press Enter or Esc first")
+}
+
+test "the longest reminder fits beside the dragon" {
+  var saved = Player(1).app.saved()
+  saved.current.remark = "Chest 24 is back to 999, since my recount disproved your 9989. "
+    + "It all balances now, but {speech.hint(:reminder(23, 9990))}"
+  var player = Player { ..Player(1), app: App.restore(saved) else panic("it's refused") }
+  expect player.hear("") == saved.current.remark
+}
+
+test "an invitation that an older book kept as his last words can't lose the case" {
+  var player = Player(1, seed: 3)
+  invitation = player.hear("3=30\r")
+  _ = player.press("1\r")
+  var saved = player.app.saved()
+  saved.current.remark = invitation
+  player.app = App.restore(saved) else panic("it's refused")
+  expect player.hear("s").contains("Type 1=270 ") and player.app.inquiry.stage is :open
 }

@@ -1,5 +1,5 @@
 // What the dragon says.
-import ./hints { Hint }
+import ./hints { Hint, reminder }
 import ./inquiry { Inquiry, Recount, TakenBack }
 import ./ledger { Ledger }
 import ./levels { Level }
@@ -57,11 +57,15 @@ pub fn after_taking_back(inquiry: Inquiry, outcome: TakenBack?) -> Text {
 }
 
 fn balance(inquiry: Inquiry) -> Text {
-  if inquiry.is_balanced() {
-    "It all balances now, but is it true? Press s to show me. You get one try."
-  } else {
-    "The sums don't all agree yet."
-  }
+  if not inquiry.is_balanced() { return "The sums don't all agree yet." }
+  if reminder(inquiry) is some(given) { return "It all balances now, but {hint(given)}" }
+  "It all balances now, but is it true? Press s to show me. You get one try."
+}
+
+// Why he won't look at this list.
+pub fn turned_away(inquiry: Inquiry) -> Text {
+  if inquiry.is_balanced() and reminder(inquiry) is some(given) { return hint(given) }
+  "Don't wave that at me, it doesn't even add up. Every gap has to be 0 before I'll look."
 }
 
 // Names chests as in "#1, #2 and #4".
@@ -102,9 +106,6 @@ pub fn guessed(in_doubt: [Size]) -> Text {
 pub const impossible_amount = "No slip of the pen could hide an amount like that."
 
 pub const unfinished_line = "You're still writing. Press Enter or Esc first, and then show me."
-
-pub const unbalanced =
-  "Don't wave that at me, it doesn't even add up. Every gap has to be 0 before I'll look."
 
 pub const appeased = "Every coin in its place. Hmm. You may keep your eyebrows."
 
