@@ -32,3 +32,63 @@ test "stray keys on an empty line, pastes and spare spaces are harmless" {
   expect player.press("1 = 270 \r").contains("540 → 270")
   expect player.press("3 3\x1b[200~,7\x1b[201~0\r").contains("300 → 30")
 }
+
+// The plainest way to type what this line asks for, or none if it has to be refused.
+fn plain_form(line: Str) -> Text? {
+  spaced = line.replace("=", " = ")
+  words = spaced.split(' ').filter(word => not word.is_empty())
+  shape = words.map(word => {
+    if word.size <= 4 and word.bytes.all(byte => byte.is_digit()) { "N" } else { "({word})" }
+  })
+
+  match shape.join("") {
+    "N" if not line.ends_with(" ") => "{words[0]}"
+    "N" | "N(=)" => "{words[0]}="
+    "NN" | "N(=)N" => "{words[0]}={words[words.size - 1]}"
+    else => none
+  }
+}
+
+// Types these keys, checking the line after each, and then checks what Enter does.
+fn expect_typed_or_refused(keys: Str) {
+  var player = Player(1, seed: 3), twin = Player(1, seed: 3), line = ""
+  for key in keys.chars {
+    if key == '\x7f' {
+      line = line.first_chars(min(line.char_count(), 12) - 1)
+    } else if key.is_digit() or not line.is_empty() {
+      line.push_char(key)
+    }
+
+    screen = player.press("{key}")
+    expect screen.contains(" > {line.first_chars(12)}_") and not screen.contains("…")
+  }
+
+  if line.is_empty() { return }
+  if plain_form(line) is some(plain) and line.trim_end().char_count() <= 12 {
+    expect player.press("\r") == twin.press("{plain}\r")
+  } else {
+    player.expect_refusal(line.first_chars(12))
+  }
+}
+
+test "every printable key that isn't a command goes into a line that has begun" {
+  printable = List.filled_by(95, at => Char(u8(' ' + at))) + "é×٣１龍🐉".char_list()
+  key = each(printable.filter(char => not "suhgb?q".contains("{char}")))
+  expect_typed_or_refused(each("{key}1", "1{key}2", "1=2{key}"))
+}
+
+test "Enter carries out just the line that was typed, or refuses it at no cost" (
+  choices: List<u8>,
+) {
+  pieces: List<Text> = [
+    "1", "2", "0", "27", "=", " ", "     ", ",", "n", "龍", "\x7f", "\x7f\x7f\x7f",
+  ]
+  keys = choices.first_items(12).map(choice => pieces[choice % pieces.size])
+  expect_typed_or_refused("1{keys.join("")}")
+}
+
+test "a line that's full is never carried out without the keys that didn't fit" {
+  gap = " ".repeat(each(0..=12))
+  line = each("1{gap}=270", "1={gap}270", "1=270{gap}", "1=27{gap}5", "1{gap}5")
+  expect_typed_or_refused(line + each("", " ", "\x7f"))
+}
