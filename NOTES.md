@@ -19,6 +19,7 @@
 13. `u` changes one chest at most, and never costs a star or a recount.
 14. A save never overwrites a book that was changed beforehand, and damage never gives back a move that I've seen.
 15. I can't lose by showing a list that a recount has already disproved.
+16. Enter carries out the line that I typed, or refuses it at no cost.
 
 ## Other rules
 - A chest can "still explain the difference" if it's wrong in some hoard that fits all that the player has been told: the total, the room tallies, the number of mistakes and the recounts. So a hint may dismiss an entry that fits the overall gap alone, if a tally rules it out.
@@ -31,7 +32,7 @@
 - No planted mistake cancels another, and a list is never off by 0. Hints don't rely on this or on the entries' sizes, since the player isn't told.
 - Every case opens with at least two explanations. They all agree on how many mistakes are behind each gap, since a briefing may tell the player that.
 - Recounting a chest again is free. A recount withdraws a correction that it disproves, so the chest goes back to the clerk's entry, and the dragon says so. It never types the true value for the player.
-- A recounted chest takes only its true contents, or the clerk's entry. Any other amount, even 0, is refused at no cost, and both the preview and the dragon say what the chest holds.
+- A recounted chest takes only its true contents, or the clerk's entry. Any other amount of up to four digits, even 0, is refused at no cost, and both the preview and the dragon say what the chest holds.
 - Any other chest can be corrected to any amount from 1 to 9990, which is the most that an entry could stand for. The sums and gaps on the screen follow the corrections.
 - In an open case, `u` takes back the corrections one at a time, latest first, with no redo. Restoring a chest counts as one. A line that's refused or changes nothing doesn't, and nor does a recount or a hint.
 - After `u`, the dragon names the chest and its amount and says whether the list balances, or says that there's nothing to take back. The typed line stays. `u` does nothing once the case is over, during a question, or on another page.
@@ -46,7 +47,10 @@
 - While a recount has exposed a mistake that isn't put right, `h` only reminds the player of it: the chest, what it holds and what to type. With several, it takes the lowest number. A reminder clears no chest, and isn't counted as a hint.
 - Otherwise, hints first ask for a corrected chest back, if the clerk must have had it right. Then they clear the innocent chests of one room that's off, then name a safe recount, and then a mistake. If no recount is sure to be enough, a hint says so, and lists every chest that could be wrong. Hearing a hint again is free.
 - In cases 6 and 7, typing a chest's number shows, for free, what its entry could stand for.
-- A paste is ignored.
+- A line begins with a digit, and other keys on an empty line are ignored. So is a paste, at any time.
+- Once a line has begun, every printable key but `s`, `u`, `h`, `g`, `b`, `?` and `q` shows in it as it was typed, and Backspace takes it out.
+- A line with a stray character, a second `=`, a third number, or a number of five or more digits is refused at no cost, whichever chest it names. The preview says so. Enter clears it, and the dragon says how to type one. Spaces around `=` or after the amount are harmless.
+- The line stops growing at 12 characters. If anything but a space is typed beyond that, it's refused too. Backspace then takes out the twelfth character, along with all that didn't fit.
 - Giving up and quitting ask first, but Ctrl-C doesn't, and nor does q in a window that's too small.
 - The preview of a recounted chest that the list has right says so, both before and after `=` is typed.
 - Only recounts rule explanations out, so hints and corrections never make a win less lucky. A lucky win of the seventh case gets the dragon's words on guessing, in place of his farewell.

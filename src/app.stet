@@ -141,6 +141,7 @@ pub fn App.enter(edit self) {
     }
     :correct(chest, coins) => @correct(chest, coins)
     :restore(chest) => @correct(chest, @inquiry.ledger().entries[chest])
+    :unreadable => @remark = speech.unreadable
     :no_such_chest => @remark = speech.no_such_chest(@inquiry.list.size)
     :impossible_amount(_) => @remark = speech.impossible_amount
     :ruled_out(chest, held) => @remark = speech.ruled_out(chest, held)

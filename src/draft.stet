@@ -4,14 +4,21 @@ import ./slips { Coins }
 // Enough for any chest's number or contents.
 const max_digits = 4
 
-// `coins` is none until = is typed.
-pub type Draft { chest: Text = "", coins: Text? = none }
+// A longer line would leave no room for its preview.
+const max_chars = 12
+
+pub type Draft {
+  pub readonly text: Text = "",
+  // More than spaces was typed once the line was full, so `text` isn't what the player meant.
+  has_overflowed: Bool = false,
+}
 
 // Chests are counted from 0 here, and from 1 on the screen.
 pub type Command =
   | recount(Size)
   | correct(Size, Coins)
   | restore(Size)
+  | unreadable
   | no_such_chest
   | impossible_amount(Size)
   // An amount that a recount has ruled out. Only `App.command` knows of those.
@@ -19,44 +26,54 @@ pub type Command =
 
 pub fn Draft.new() -> Draft { Draft {} }
 
-pub fn Draft.is_empty(self) -> Bool { @chest.is_empty() }
+pub fn Draft.is_empty(self) -> Bool { @text.is_empty() }
 
-pub fn Draft.text(self) -> Text {
-  if @coins is some(coins) { "{@chest}={coins}" } else { @chest }
-}
-
-pub fn Draft.type_digit(edit self, digit: Char) {
-  if edit @coins is some(coins) {
-    if coins.size < max_digits { coins.push_char(digit) }
-  } else if @chest.size < max_digits {
-    @chest.push_char(digit)
+// Only a digit begins a line. After that every character counts, whether or not it makes sense.
+pub fn Draft.type_char(edit self, char: Char) {
+  if @is_empty() and not char.is_digit() { return }
+  if @text.char_count() < max_chars {
+    @text.push_char(char)
+  } else if char != ' ' {
+    @has_overflowed = true
   }
-}
-
-pub fn Draft.type_equals(edit self) {
-  if not @is_empty() and @coins is none { @coins = "" }
 }
 
 pub fn Draft.backspace(edit self) {
-  if edit @coins is some(coins) {
-    if coins.pop() is none { @coins = none }
-  } else {
-    _ = @chest.pop()
-  }
+  _ = @text.pop()
+  @has_overflowed = false
+}
+
+// What stands for the chest, and for its contents if there's an = or a space to introduce them.
+fn Draft.parts(self) -> (Str, Str?) {
+  (chest, coins) = if @text.has('=') { @text.cut('=') } else { @text.cut(' ') }
+  (chest.trim(), coins?.trim())
+}
+
+fn read_number(digits: Str) -> Int? {
+  if digits.size <= max_digits { digits.parse_digits(10) } else { none }
 }
 
 // The chest that has been named so far, if there is such a chest.
 pub fn Draft.chest_index(self, chest_count: Size) -> Size? {
-  number = try @chest.to_int()
+  number = try read_number(@parts().0)
   if 1 <= number <= chest_count { number - 1 } else { none }
+}
+
+fn Draft.is_readable(self) -> Bool {
+  (chest, coins) = @parts()
+  amount = coins else ""
+  not @has_overflowed
+    and read_number(chest) is not none
+    and (amount.is_empty() or read_number(amount) is not none)
 }
 
 // What Enter would do, or none if nothing has been typed.
 pub fn Draft.command(self, chest_count: Size) -> Command? {
   if @is_empty() { return none }
+  if not @is_readable() { return :unreadable }
   chest = @chest_index(chest_count) else return :no_such_chest
-  digits = @coins else return :recount(chest)
+  digits = @parts().1 else return :recount(chest)
   if digits.is_empty() { return :restore(chest) }
-  number = digits.to_int() else panic("only a few digits can be typed")
+  number = read_number(digits) else panic("the line is readable")
   if Coins.of(number) is some(coins) { :correct(chest, coins) } else { :impossible_amount(chest) }
 }

@@ -2,11 +2,7 @@
 fn typed(keys: Str) -> Draft {
   var draft = Draft.new()
   for key in keys.chars {
-    match key {
-      '=' => draft.type_equals()
-      '<' => draft.backspace()
-      else => draft.type_digit(key)
-    }
+    if key == '<' { draft.backspace() } else { draft.type_char(key) }
   }
 
   draft
@@ -24,7 +20,7 @@ test "numbers that are out of range are refused" {
   expect typed(each("1=0", "1=9991")).command(15) == :impossible_amount(0)
 }
 
-test "Backspace goes back over the =, and stray keys are ignored" {
-  expect typed("12=3<<<5").text() == "15"
-  expect typed("<=7==123456").text() == "7=1234"
+test "Backspace goes back over the =, and stray keys are ignored only on an empty line" {
+  expect typed("12=3<<<5").text == "15"
+  expect typed("<=7==123456").text == "7==123456"
 }

@@ -103,6 +103,9 @@ pub fn guessed(in_doubt: [Size]) -> Text {
   "Right, but you guessed! You couldn't be sure of {listed(in_doubt)}. Luck earns one star."
 }
 
+pub const unreadable =
+  "I can't read that. Type 7 to have chest 7 recounted, or 7=145 to correct it, and press Enter."
+
 pub const impossible_amount = "No slip of the pen could hide an amount like that."
 
 pub const unfinished_line = "You're still writing. Press Enter or Esc first, and then show me."

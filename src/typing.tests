@@ -92,3 +92,14 @@ test "a line that's full is never carried out without the keys that didn't fit" 
   line = each("1{gap}=270", "1={gap}270", "1=270{gap}", "1=27{gap}5", "1{gap}5")
   expect_typed_or_refused(line + each("", " ", "\x7f"))
 }
+
+test "every preview fits beside a line of any length" {
+  var player = Player(3)
+  _ = player.press(each("", "14\r", "14\r14=466\r"))
+  for line in ["14", "14=", "0014=", "14=5", "14=0", "15=9990", "99"] {
+    _ = player.press("\x1b")
+    for key in (line + " ".repeat(12)).chars { expect not player.press("{key}").contains("…") }
+  }
+
+  expect not player.press("\x1b1{"龍".repeat(12)}").contains("…")
+}

@@ -79,7 +79,18 @@ fn case_page(edit app: App) {
     if ui.is_pressed(:char('b'), help: "book") { app.page = :book(none) }
     if ui.is_pressed(:char('?'), help: "rules") { app.page = :rules }
     if ui.is_pressed(:char('q'), help: "quit") { app.question = :quit }
+    if app.inquiry.stage is :open { type_other_keys(edit app.draft) }
   }
+}
+
+// A key goes to the first handler that asks for it, so this has to come after the commands.
+fn type_other_keys(edit draft: Draft) {
+  ui.on_event(event => {
+    :key(:char(char), :plain) = event else return false
+    if char.is_unsafe_to_print() { return false }
+    draft.type_char(char)
+    true
+  })
 }
 
 // The rows below the list. Their height is fixed, so that nothing jumps as the player types.
@@ -159,15 +170,10 @@ fn title_bar(app: App) {
 // The line that's being typed, and what Enter would do with it.
 fn prompt(edit app: App) {
   ui.styled_text(
-    [run(" > {app.draft.text()}_", pencil), run("   {preview(app)}", faint)],
+    [run(" > {app.draft.text}_", pencil), run("   {preview(app)}", faint)],
     wraps: false,
   )
 
-  for digit in "0123456789".chars {
-    if ui.is_pressed(:char(digit)) { app.draft.type_digit(digit) }
-  }
-
-  if ui.is_pressed(:char('=')) or ui.is_pressed(:char(' ')) { app.draft.type_equals() }
   if ui.is_pressed(:escape) { app.draft = Draft.new() }
 
   // Some terminals send Ctrl-H for Backspace, or Ctrl-J for the keypad's Enter.
@@ -178,8 +184,11 @@ fn prompt(edit app: App) {
 fn preview(app: App) -> Text {
   command = app.command() else return "7 Enter recounts chest 7.  7=145 Enter corrects it to 145."
   match command {
-    :restore(chest) if app.inquiry.is_confirmed(chest) and app.inquiry.is_corrected(chest) =>
-      "The list has chest {chest + 1} right. Enter would restore the clerk's entry."
+    :restore(chest) if app.inquiry.is_confirmed(chest) and app.inquiry.is_corrected(chest) => {
+      // The full wording would be cut off beside a longer line.
+      effect = if app.draft.text.size <= 6 { "restore the clerk's entry" } else { "undo that" }
+      "The list has chest {chest + 1} right. Enter would {effect}."
+    }
     :recount(chest) | :restore(chest) if app.inquiry.is_confirmed(chest) =>
       "Chest {chest + 1} holds {app.inquiry.list[chest]}, and the list has it right."
     :recount(chest) if app.inquiry.known_contents(chest) is some(coins) =>
@@ -189,6 +198,7 @@ fn preview(app: App) -> Text {
     :recount(chest) => "Enter recounts chest {chest + 1}, or type = and its true value."
     :correct(chest, coins) => "Enter corrects chest {chest + 1} to {coins}."
     :restore(chest) => "Type its true value. Enter alone restores chest {chest + 1}."
+    :unreadable => "That can't be read, and will be refused."
     :no_such_chest => "There's no such chest."
     :impossible_amount(_) => "No chest could hold that."
     :ruled_out(chest, held) => "Chest {chest + 1} holds {held}, so he'll refuse this amount."

@@ -100,9 +100,12 @@ test "no key that doesn't edit or enter the line loses it, or ends the case behi
   _ = player.press(each("", "2=360\r", "1=270\r"))
   line = each("1", "1=", "1=270", "99")
   _ = player.press(line)
+
+  // A key that isn't a command goes into the line, so it's taken out again.
   var others = List
     .filled_by(95, at => "{Char(u8(' ' + at))}")
     .filter(key => not "0123456789= ?bgq".contains(key))
+    .map(key => if "suh".contains(key) { "{key}" } else { "{key}\x7f" })
   others.extend(["\t", "??", "?q", "?\x1b", "gn", "g\x1b", "qn", "q\x1b", "bb", "b\x1b", "bqnb"])
   for keys in others {
     expect player.press(keys).contains(" > {line}_") and player.app.inquiry.stage is :open
@@ -285,7 +288,7 @@ test "no keys break the game, or push anything off the screen" (
   steps: List<Step>,
 ) {
   var player = Player(case_number, seed: seed)
-  keys = "0159= \r\x7f\x1bsuhgnyb?".char_list()
+  keys = "0159= ,\r\x7f\x1bsuhgnyb?".char_list()
   for step in steps.first_items(25) {
     screen = player.press(match step {
       :key(choice) => "{keys[choice % keys.size]}"
