@@ -132,6 +132,11 @@ pub fn App.enter(edit self) {
     else => old @inquiry.corrections
   }
 
+  // A line that can't be read is cleared, at no cost.
+  claim if (old self).typed() is some(:unreadable) {
+    identical(self, App { ..old self, draft: Draft.new(), remark: @remark })
+  }
+
   command = @command() else return
   @draft = Draft.new()
   match command {

@@ -46,7 +46,7 @@ pub fn Draft.backspace(edit self) {
 // What stands for the chest, and for its contents if there's an = or a space to introduce them.
 fn Draft.parts(self) -> (Str, Str?) {
   (chest, coins) = if @text.has('=') { @text.cut('=') } else { @text.cut(' ') }
-  (chest.trim(), coins?.trim())
+  (chest.trim_chars(" "), coins?.trim_chars(" "))
 }
 
 fn read_number(digits: Str) -> Int? {
@@ -69,6 +69,12 @@ fn Draft.is_readable(self) -> Bool {
 
 // What Enter would do, or none if nothing has been typed.
 pub fn Draft.command(self, chest_count: Size) -> Command? {
+  // A recount is spent only on a line that's the chest's number and nothing else.
+  claim if result is some(:recount(chest)) { @text.parse_digits(10) == chest + 1 }
+
+  // No line is carried out without the keys that didn't fit.
+  claim if @has_overflowed { result is none | some(:unreadable) }
+
   if @is_empty() { return none }
   if not @is_readable() { return :unreadable }
   chest = @chest_index(chest_count) else return :no_such_chest
