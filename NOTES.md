@@ -1,7 +1,7 @@
 # Notes
 
 ## Open questions
-- What should `u` do when a recount has since disproved the amount that it would bring back, as after `1=54`, `1=270` and a recount that finds 270? The ticket says that the chest goes back to 54, but rule 7 forbids that. For now the rule wins: the chest goes back to the clerk's entry, and the dragon says why.
+- Should an older book's last words be replaced, if they invite `s` on a list that a recount has disproved? The ticket says that he never invites such a list, but rule 9 brings a case back as it stood. For now the rule wins: the words come back, and `s` gives the reminder at no cost.
 
 ## Rules that must always hold
 1. The gap I'm shown, overall, in each room and in the burnt rooms together, is exactly the combined effect of the planted mistakes.
@@ -37,6 +37,7 @@
 - In an open case, `u` takes back the corrections one at a time, latest first, with no redo. Restoring a chest counts as one. A line that's refused or changes nothing doesn't, and nor does a recount or a hint.
 - After `u`, the dragon names the chest and its amount and says whether the list balances, or says that there's nothing to take back. The typed line stays. `u` does nothing once the case is over, during a question, or on another page.
 - Each case has its own corrections to take back, which wait with it and are kept in the book. A new deal has none, and nor has a case from a book that was saved before there was a `u`.
+- Where a recount has disproved the earlier amount, `u` gives the clerk's entry, and the dragon says why.
 - A correction that a recount has struck out still takes its turn at `u`, even if that changes no amount. So a recount never changes which chest the next `u` is about.
 - There's no limit on the corrections that can be taken back, and so none on a book's size.
 - While a line is typed but not entered, `s` doesn't show the list. The line stays, and the dragon says to press Enter or Esc first.
@@ -51,13 +52,14 @@
 - Once a line has begun, every printable key but `s`, `u`, `h`, `g`, `b`, `?` and `q` shows in it as it was typed, and Backspace takes it out.
 - A line with a stray character, a second `=`, a third number, or a number of five or more digits is refused at no cost, whichever chest it names. The preview says so. Enter clears it, and the dragon says how to type one. Spaces around `=` or after the amount are harmless.
 - The line stops growing at 12 characters. If anything but a space is typed beyond that, it's refused too. Backspace then takes out the twelfth character, along with all that didn't fit.
+- Alt and a key is read as Esc and that key.
 - Giving up and quitting ask first, but Ctrl-C doesn't, and nor does q in a window that's too small.
 - The preview of a recounted chest that the list has right says so, both before and after `=` is typed.
 - Only recounts rule explanations out, so hints and corrections never make a win less lucky. A lucky win of the seventh case gets the dragon's words on guessing, in place of his farewell.
 - On the book's page, the open case that I'm on counts as a waiting list. Its number goes back to it, with my typed line. If that case is over, its number deals a new list. Going to any other case drops the typed line.
 - A case that's over doesn't wait: once I leave it, only its verdict and stars are kept.
 - A locked case is refused on the book's page, and the dragon's last words stay. `q` there asks whether to quit.
-- A book is damaged if it's empty, cut short, added to or changed. A save that was cut off by a kill or a power cut isn't damage: the game comes back from just before or just after that move, whose result I hadn't seen. So it does if the disk itself breaks partway through a save.
+- A book is damaged if it's empty, cut short, added to or changed. But one with additions that look like a cut-off save may open, with its game whole, and they're then dropped. A save that was cut off by a kill or a power cut isn't damage: the game comes back from just before or just after that move, whose result I hadn't seen. So it does if the disk itself breaks partway through a save, or fills up late in one.
 - Once I've seen a move's result, even at a restart, a book that's then changed or cut short is refused as damaged, or opens with that move. So a start finishes a cut-off save before it shows anything, and ends with "can't be saved" if it can't. A refused book is left as it is.
 - A book is in use under any of its names, links included. If it's removed, replaced or changed in any byte during play, the next save fails, with its move unseen and the file left as it is. Reading or touching it stops nothing.
 - With no terminal for the keys or for the screen, no book is made or changed. One that exists is still checked, and its own trouble is reported first.
