@@ -1,8 +1,5 @@
 # Notes
 
-## Open questions
-- Should an older book's last words be replaced, if they invite `s` on a list that a recount has disproved? The ticket says that he never invites such a list, but rule 9 brings a case back as it stood. For now the rule wins: the words come back, and `s` gives the reminder at no cost.
-
 ## Rules that must always hold
 1. The gap I'm shown, overall, in each room and in the burnt rooms together, is exactly the combined effect of the planted mistakes.
 2. I can settle every case within the allowed recounts, without luck, whichever explanation is the true one.
@@ -43,6 +40,7 @@
 - While a line is typed but not entered, `s` doesn't show the list. The line stays, and the dragon says to press Enter or Esc first.
 - The dragon won't look at a list that doesn't balance, and that costs nothing.
 - While the list balances but a recount has exposed a mistake that isn't put right, he never invites `s`. After a correction or `u`, he says what changed and that it balances, and then gives the reminder that `h` would. `s` gives that reminder too, at no cost. Any other wrong list that balances loses the case.
+- An older book's last words come back unchanged, even if they invite `s` on a list that a recount has disproved. `s` there gives the free reminder.
 - Once a case is over, a wrong correction stays beside its entry, as in "630 → 360 ✗". With four rooms, a four-digit amount has no space before its ✗, so that both fit.
 - A case that's lost or given up shows its answer, and its level is dealt again with new numbers.
 - While a recount has exposed a mistake that isn't put right, `h` only reminds the player of it: the chest, what it holds and what to type. With several, it takes the lowest number. A reminder clears no chest, and isn't counted as a hint.
