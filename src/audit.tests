@@ -2,7 +2,8 @@
 // against them after every move. Like the detective, he learns all that he knows from the screen.
 import ./casebook { CaseNumber }
 import ./detective {
-  Line, Scene, Theory, chests_in_doubt, number_near, other_readings, read_scene, sure_recounts,
+  Line, Scene, Theory, answer_rows, chests_in_doubt, number_near, other_readings, read_scene,
+  squeezed, sure_recounts,
 }
 import ./player { Player }
 
@@ -24,7 +25,7 @@ type Auditor {
 // He reads the answer by giving up in a second game with the same seed.
 fn Auditor.new(case_number: CaseNumber, seed: Int) -> Auditor {
   var player = Player(case_number, seed), quitter = Player(case_number, seed)
-  revealed = quitter.press("gy").lines().filter(row => row.trim().starts_with("#"))
+  revealed = answer_rows(quitter.press("gy"))
   truth = Map.of(revealed, row => (number_near(row, "#", 0), number_near(row, "for", 1)))
   opening = read_scene(player.press(""))
   Auditor { player, theories: opening.theories(), opening, truth }
@@ -508,7 +509,7 @@ test "the lens shows all that an entry could stand for, and nothing else" {
   for line in copy auditor.opening.lines {
     screen = auditor.player.press("\x1b{line.number}")
     (_, some(below)) = screen.cut_text("could stand for:") else panic("no lens in {screen}")
-    shown = below.words().list().join(" ")
+    shown = squeezed(below)
     readings = other_readings(line.entry)
     expect shown.count(" gap ") == readings.size
     for coins in readings {
@@ -523,7 +524,7 @@ test "the lens shows all that an entry could stand for, and nothing else" {
 
 test "the answer gives each mistake's chest, entry, kind and gap" {
   var auditor = Auditor(each(1..=7), each(0..3))
-  shown = auditor.player.press("gy").words().list().join(" ")
+  shown = squeezed(auditor.player.press("gy"))
   for number, coins in auditor.truth {
     entry = auditor.line(number).entry
     expect shown.contains("#{number} {entry} is {coins}!")

@@ -33,6 +33,9 @@ pub fn Scene.mark(self, number: Int) -> Text {
 // The true values of the entries that are wrong, by chest number.
 pub type Theory = Map<Int, Int>
 
+// The same words on one line, with single spaces between them.
+pub fn squeezed(text: Str) -> Text { text.words().list().join(" ") }
+
 // Returns the number in the word that is `offset` words from the first one that begins with
 // `marker`.
 pub fn number_near(text: Str, marker: Str, offset: Int) -> Int {
@@ -84,6 +87,16 @@ pub fn read_scene(screen: Str) -> Scene {
     mistakes: number_near(status, "mistake", -1),
     recounts: number_near(status, "recount", -1),
   }
+}
+
+// The rows that give away the planted mistakes, once a case is over.
+pub fn answer_rows(screen: Str) -> List<Text> {
+  screen.lines().filter(row => row.trim().starts_with("#")).map(row => squeezed(row))
+}
+
+// The keys that the last row offers.
+pub fn line_of_keys(screen: Str) -> Text {
+  squeezed(screen.lines().last() else panic("the screen is empty"))
 }
 
 // The numbers that could have been miscopied as this one.
@@ -158,7 +171,7 @@ pub fn sure_recounts(theories: [Theory], recounts: Int) -> List<Int> {
 
 // What the book's page says of this case after its number, with single spaces between the words.
 pub fn book_line(screen: Str, number: Int) -> Text {
-  rows = screen.lines().map(row => row.replace(">", "").words().list().join(" "))
+  rows = screen.lines().map(row => squeezed(row.replace(">", "")))
   row = rows.first_where(row => row.starts_with("{number} ")) else panic("no book in {screen}")
   row[2..]
 }

@@ -1,10 +1,7 @@
 // A list that balances, though a recount has exposed a mistake in it.
-import ./app { App }
-import ./detective { book_line, read_scene }
+import ./detective { book_line }
 import ./player { Player }
 import ./speech
-
-fn Player.hear(edit self, keys: Str) -> Text { read_scene(@press(keys)).remark }
 
 test "after a correction, the dragon reminds me of his recount, and doesn't invite s" {
   var player = Player(1, seed: 3)
@@ -48,7 +45,7 @@ test "the longest reminder fits beside the dragon" {
   var saved = Player(1).app.saved()
   saved.current.remark = "Chest 24 is back to 999, since my recount disproved your 9989. "
     + "It all balances now, but {speech.hint(:reminder(23, 9990))}"
-  var player = Player { ..Player(1), app: App.restore(saved) else panic("it's refused") }
+  var player = Player.from_saved(saved)
   expect player.hear("") == saved.current.remark
 }
 
@@ -58,6 +55,6 @@ test "an invitation that an older book kept as his last words can't lose the cas
   _ = player.press("1\r")
   var saved = player.app.saved()
   saved.current.remark = invitation
-  player.app = App.restore(saved) else panic("it's refused")
+  player = Player.from_saved(saved)
   expect player.hear("s").contains("Type 1=270 ") and player.app.inquiry.stage is :open
 }

@@ -3,7 +3,7 @@
 import extra/term_ui as ui
 import ./detective { read_scene }
 import ./dragon
-import ./player { Player }
+import ./player { Player, smallest_window }
 import ./speech
 
 fn expect_lucky_win(screen: Str, chests: Str) {
@@ -41,7 +41,7 @@ test "the dragon doesn't name a wrong chest that every explanation agrees on" {
 }
 
 test "the dragon has room to name every chest in three of the largest rooms" {
-  var session = ui.Session.new((80, 24))
+  var session = ui.Session.new(smallest_window)
   remark = speech.guessed(List.filled_by(18, at => Size(at + 6)))
   frame = session.render((edit provider) => with ui.View = edit provider {
     dragon.show(Player(5).app.inquiry, remark)

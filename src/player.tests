@@ -2,15 +2,28 @@
 // terminal.
 import extra/term_ui as ui
 import extra/tui { Frame }
-import ./app { App }
+import ./app { App, SavedGame }
 import ./casebook { CaseNumber }
+import ./detective { read_scene }
 import ./strategy { safe_recount }
 import ./view { show }
 
+pub const smallest_window = (80, 24)
+
 pub data Player { app: App, session: ui.Session }
 
-pub fn Player.new(case_number: CaseNumber, seed: Int = 1, size: (Int, Int) = (80, 24)) -> Player {
+pub fn Player.new(
+  case_number: CaseNumber,
+  seed: Int = 1,
+  size: (Int, Int) = smallest_window,
+) -> Player {
   Player { app: App.new(seed, case_number), session: ui.Session.new(size) }
+}
+
+// Goes on with a saved game, as a new start of the program would.
+pub fn Player.from_saved(saved: SavedGame) -> Player {
+  app = App.restore(saved) else panic("the saved game is refused")
+  Player { app, session: ui.Session.new(smallest_window) }
 }
 
 // Returns the text on the screen after these keys.
@@ -18,6 +31,9 @@ pub fn Player.press(edit self, keys: Str) -> Text {
   @session.send_keys(keys, uses_alt: false)
   @frame().text()
 }
+
+// Returns what the dragon says after these keys.
+pub fn Player.hear(edit self, keys: Str) -> Text { read_scene(@press(keys)).remark }
 
 pub fn Player.frame(edit self) -> Frame {
   @session.render((edit provider) => with ui.View = edit provider {

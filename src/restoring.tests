@@ -113,7 +113,7 @@ test "a game is refused if a waiting case breaks a rule" {
 
 fn restarted(player: Player) -> Player {
   saved = bytes.try_decode<SavedGame>(bytes.encode(player.app.saved())) else panic("unreadable")
-  Player { ..Player(1), app: App.restore(saved) else panic("a game that was played is refused") }
+  Player.from_saved(saved)
 }
 
 test "more than a megabyte of corrections can all be taken back after a restart" {
@@ -121,7 +121,7 @@ test "more than a megabyte of corrections can all be taken back after a restart"
   saved.current.inquiry.corrections =
     List.filled_by(300_000, at => Correction { chest: 0, before: 540 + at % 2 })
   expect bytes.encode(saved).size > 1 << 20
-  var player = restarted(Player { ..Player(1), app: App.restore(saved) else panic("it's refused") })
+  var player = restarted(Player.from_saved(saved))
   for at in reverse 0..300_000 {
     player.app.take_back()
     expect player.app.inquiry.list[0] == 540 + at % 2

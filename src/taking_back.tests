@@ -1,6 +1,6 @@
 // What u does. With seed 3, the gap is +270, chests 1 to 3 are listed as 540, 630 and 300, and
 // chest 1 holds 270.
-import ./detective { number_near, read_scene }
+import ./detective { line_of_keys, number_near, read_scene }
 import ./player { Player }
 
 const nothing = "There's nothing to take back."
@@ -13,7 +13,7 @@ test "u takes back a correction, and then has nothing to take back" {
   expect read_scene(screen).mark(2) == "" and gap_in_all(screen) == 270
   expect read_scene(screen).remark == "Chest 2 is back to 630. The sums don't all agree yet."
   before = player.app.inquiry
-  expect read_scene(player.press("u")).remark == nothing and player.app.inquiry == before
+  expect player.hear("u") == nothing and player.app.inquiry == before
 }
 
 test "u takes back the latest correction first, and so on to the clerk's list" {
@@ -85,13 +85,13 @@ test "a correction that a recount has struck out still takes its turn" {
 
 test "a case's corrections wait with it, and a new deal has none" {
   var player = Player(3)
-  expect read_scene(player.press("4=35\rb1u")).remark == nothing
-  expect read_scene(player.press("1=5\rgynu")).remark == nothing
-  expect read_scene(player.press("1=5\rb3u")).remark.starts_with("Chest 4 is back to 350. ")
+  expect player.hear("4=35\rb1u") == nothing
+  expect player.hear("1=5\rgynu") == nothing
+  expect player.hear("1=5\rb3u").starts_with("Chest 4 is back to 350. ")
 }
 
 test "the line of keys has room for u in every case" {
   var player = Player(each(1..=7))
-  expect player.press("").lines()[23].words().list().join(" ")
+  expect line_of_keys(player.press(""))
     == "s show the dragon u take back h hint g give up b book ? rules q quit"
 }

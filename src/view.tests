@@ -1,5 +1,5 @@
 import ./casebook { CaseNumber }
-import ./detective { number_near, read_scene, sure_recounts }
+import ./detective { answer_rows, number_near, read_scene, squeezed, sure_recounts }
 import ./palette
 import ./player { Player }
 
@@ -193,14 +193,14 @@ test "the rules fit on one page, and the case waits behind them" {
 
 test "the rules explain luck and the book" {
   var player = Player(1)
-  page = player.press("?").words().list().join(" ")
+  page = squeezed(player.press("?"))
   expect page.contains("is lucky, and earns just one star.") and page.contains("b Open the book")
   expect page.contains("except in practice.") and page.ends_with("back to the case")
 }
 
 test "the rules explain u" {
   var player = Player(1)
-  page = player.press("?").words().list().join(" ")
+  page = squeezed(player.press("?"))
   expect page.contains(" u Take back your last correction, then the one before. It's free. s Show")
 }
 
@@ -233,8 +233,7 @@ test "h only repeats what a recount found until it's put right, and that's free"
 
 test "the hint after a reminder is the first that counts" {
   var player = Player(3)
-  expect read_scene(player.press("1\rh1=315\rh")).remark
-    .starts_with("Forget #11, #12, #13 and #15 ")
+  expect player.hear("1\rh1=315\rh").starts_with("Forget #11, #12, #13 and #15 ")
   expect player.press("14=466\rs").contains("The list is right. ★★☆")
 }
 
@@ -242,14 +241,13 @@ test "a hint doesn't dismiss the chest whose correction has put its room off" {
   var player = Player(1)
   expect read_scene(player.press("")).gaps[0] == "0 ✓"
   expect read_scene(player.press("1=5\r")).gaps[0] == "-34"
-  expect read_scene(player.press("h")).remark
-    == "Chest 1 was right as it was. Type 1= to restore it."
+  expect player.hear("h") == "Chest 1 was right as it was. Type 1= to restore it."
 }
 
 test "a hint that lists the suspects doesn't leave out one that has to be wrong" {
   var player = Player(3)
   expect player.answer().contains("14=466")
-  remark = read_scene(player.press("6\rhhh")).remark
+  remark = player.hear("6\rhhh")
   expect remark.starts_with("You've squandered") and remark.contains("#14")
 }
 
@@ -348,7 +346,7 @@ test "a detective who sees only the screen wins every case, and no hint clears a
   expect ending.contains("The list is right.")
 
   // The mistakes that are revealed add up to the gap that the case opened with.
-  revealed = ending.lines().filter(row => row.trim().starts_with("#"))
+  revealed = answer_rows(ending)
   expect revealed.size == scene.mistakes
   expect revealed.sum(row => row.words().last()?.to_int() else panic("no gap in {row}"))
     == scene.gap()
