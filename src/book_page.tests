@@ -20,7 +20,7 @@ test "the book lists the seven cases, with their scores and locks" {
 }
 
 test "the case and its typed line wait behind the book" {
-  var player = Player(1, seed: 3)
+  var player = Player.with_seed_3()
   before = player.press(each("", "2\r1=27", "gy", "1=270\rs"))
   expect player.press("b\rshgyn089").contains("Your casebook")
   expect player.press(each("\x1b", "b")) == before
@@ -75,14 +75,14 @@ test "a typed line stays in its own case, and never moves to another" {
 }
 
 test "the number of a case that's over deals a new list" {
-  var player = Player(1, seed: 3)
+  var player = Player.with_seed_3()
   over = read_scene(player.press(each("gy", "1=270\rs")))
   fresh = read_scene(player.press("b1"))
   expect fresh.total != over.total and fresh.lines.all(line => line.mark.is_empty())
 }
 
 test "a worse win leaves the best, and n brings back the list that's waiting" {
-  var player = Player(1, seed: 3)
+  var player = Player.with_seed_3()
   left = player.press("1\r1=270\rsn1\r")
   _ = player.press("b1")
   won = player.press("{player.answer()}s")

@@ -1,7 +1,7 @@
 import ./player { Player }
 
 test "each verdict counts once, and giving up is a loss" {
-  var player = Player(1, seed: 3)
+  var player = Player.with_seed_3()
   _ = player.press("sgn2=360s")
   expect player.app.book.score(1) == Score {}
   _ = player.press("\rssgy")

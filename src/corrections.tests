@@ -1,10 +1,9 @@
-// What becomes of a correction when its chest is recounted, and when the case ends. With seed 3,
-// the Crypt is the first room. It lists 540, 630 and 300 in chests 1 to 3, and chest 1 holds 270.
+// What becomes of a correction when its chest is recounted, and when the case ends.
 import ./detective { read_scene }
 import ./player { Player }
 
 test "a recount strikes out the correction that it disproves" {
-  var player = Player(1, seed: 3)
+  var player = Player.with_seed_3()
   scene = read_scene(player.press("2=360\r2\r"))
   expect scene.mark(2) == "✓" and scene.sums[0] == "1968" and scene.gaps[0] == "+270 (9×30)"
   expect scene.recounts == 1
@@ -15,7 +14,7 @@ test "a recount strikes out the correction that it disproves" {
 }
 
 test "a recount that disproves both the clerk and the player leaves the true value to be typed" {
-  var player = Player(1, seed: 3)
+  var player = Player.with_seed_3()
   scene = read_scene(player.press("1=5\r1\r"))
   expect scene.mark(1) == "is 270!" and scene.sums[0] == "1968"
   expect scene.remark
@@ -25,7 +24,7 @@ test "a recount that disproves both the clerk and the player leaves the true val
 }
 
 test "a confirmed correction stays, and can be undone but not changed" {
-  var player = Player(1, seed: 3)
+  var player = Player.with_seed_3()
   expect player.press("1=270\r1\r").contains("540 → 270 ✓")
   refused = read_scene(player.press("1=5\r"))
   expect refused.mark(1) == "→ 270 ✓" and refused.sums[0] == "1698"
@@ -34,7 +33,7 @@ test "a confirmed correction stays, and can be undone but not changed" {
 }
 
 test "any other amount for a recounted chest is refused at no cost, as the preview warns" {
-  var player = Player(1, seed: 3)
+  var player = Player.with_seed_3()
   before = read_scene(player.press("1\r"))
   amount = each("5", "27", "9990", "0", "9999")
   expect player.press("1={amount}")
@@ -45,7 +44,7 @@ test "any other amount for a recounted chest is refused at no cost, as the previ
 }
 
 test "a refused recount leaves a wrong correction, which is crossed once the case is lost" {
-  var player = Player(1, seed: 3)
+  var player = Player.with_seed_3()
   refused = read_scene(player.press("4\r5\r2=360\r2\r"))
   expect refused.remark.starts_with("NO. More. Counting.")
   expect refused.mark(2) == "→ 360" and refused.sums[0] == "1698"
@@ -63,7 +62,7 @@ test "the longest wrong correction and its cross fit in one of four rooms" {
 }
 
 test "the preview invites a correction of a recounted chest only while the list has it wrong" {
-  var player = Player(1, seed: 3)
+  var player = Player.with_seed_3()
   expect player.press("2\r2").contains(" > 2_   Chest 2 holds 630, and the list has it right.")
   expect player.press("=").contains(" > 2=_   Chest 2 holds 630, and the list has it right.")
   expect player.press("\x1b1\r1").contains("Chest 1 holds 270. Type = and a value to correct it.")

@@ -4,7 +4,7 @@ import ./player { Player }
 import ./speech
 
 test "after a correction, the dragon reminds me of his recount, and doesn't invite s" {
-  var player = Player(1, seed: 3)
+  var player = Player.with_seed_3()
   said = player.hear("1\r3=30\r")
   reminder = player.hear("h")
   expect said == "So chest 3 holds 30, you say. It all balances now, but {reminder}"
@@ -12,7 +12,7 @@ test "after a correction, the dragon reminds me of his recount, and doesn't invi
 }
 
 test "so he does after u, and s then costs nothing" {
-  var player = Player(1, seed: 3)
+  var player = Player.with_seed_3()
   reminder = "I've told you already: chest 1 holds 270. Type 1=270 to put it right."
   expect player.hear("3=30\r1=54\r1\ru")
     == "Chest 1 is back to 540. It all balances now, but {reminder}"
@@ -35,7 +35,7 @@ test "a wrong list that agrees with every recount is still invited, and loses" {
 }
 
 test "a typed line or a list that doesn't balance is answered before any reminder" {
-  var player = Player(1, seed: 3)
+  var player = Player.with_seed_3()
   expect player.hear("1\r3=31\r") == "So chest 3 holds 31, you say. The sums don't all agree yet."
   expect player.hear("s").contains("doesn't even add up")
   expect player.hear("3=30\r2s").contains("Press Enter or Esc first")
@@ -50,7 +50,7 @@ test "the longest reminder fits beside the dragon" {
 }
 
 test "an invitation that an older book kept as his last words can't lose the case" {
-  var player = Player(1, seed: 3)
+  var player = Player.with_seed_3()
   invitation = player.hear("3=30\r")
   _ = player.press("1\r")
   var saved = player.app.saved()

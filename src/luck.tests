@@ -1,5 +1,4 @@
-// What a win earns while more than one explanation still fits. With seed 3, the first case's
-// suspects are chests 1 to 3, and chest 1 holds 270.
+// What a win earns while more than one explanation still fits.
 import extra/term_ui as ui
 import ./detective { read_scene }
 import ./dragon
@@ -13,18 +12,18 @@ fn expect_lucky_win(screen: Str, chests: Str) {
 }
 
 test "a guess wins one star whatever hints were taken, and the dragon names the suspects" {
-  var player = Player(1, seed: 3)
+  var player = Player.with_seed_3()
   expect_lucky_win(player.press("{each("", "h", "hh4=5\rh4=\r")}1=270\rs"), "#1, #2 and #3")
   expect player.press("n").contains("Case 2 of 7")
 }
 
 test "the dragon doesn't name a suspect that a recount has ruled out" {
-  var player = Player(1, seed: 3)
+  var player = Player.with_seed_3()
   expect_lucky_win(player.press("2\r1=270\rs"), "#1 and #3")
 }
 
 test "the last suspect standing needs no recount" {
-  var player = Player(1, seed: 3)
+  var player = Player.with_seed_3()
   expect player.press("2\r3\r1=270\rs").contains("The list is right. ★★★")
 }
 

@@ -20,6 +20,11 @@ pub fn Player.new(
   Player { app: App.new(seed, case_number), session: ui.Session.new(size) }
 }
 
+// The case that most tests play, which `--seed 3` also deals. It allows two recounts, and its list
+// is 270 over in the first room, the Crypt, whose entries add up to 1968. Chests 1 to 3 are listed
+// as 540, 630 and 300, and 1=270, 2=360 or 3=30 would each balance the list. Only 1=270 is true.
+pub fn Player.with_seed_3() -> Player { Player(1, seed: 3) }
+
 // Goes on with a saved game, as a new start of the program would.
 pub fn Player.from_saved(saved: SavedGame) -> Player {
   app = App.restore(saved) else panic("the saved game is refused")

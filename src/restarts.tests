@@ -72,7 +72,7 @@ test "the deals, the best stars and the waiting lists outlast quitting" with sce
 
     game = start("--book B")
     expect press(game, "n").contains("189 coins over")
-    var twin = Player(1, seed: 3)
+    var twin = Player.with_seed_3()
     expect press(game, "1\rb1") == twin.press("1\r1=270\rsn1\rb1")
     won = press(game, "{twin.answer()}s")
     expect won.contains("The list is right. ★☆☆") and won.lines()[0].contains("★ 3")
@@ -144,7 +144,7 @@ test "a book from before there was a u opens, with nothing to take back" with sc
 test "such a book keeps its stars, its waiting case and its next deal" with scenarios {
   scenarios.run(main.main, autostart: false, () => {
     game = start_from(old_book_with_waiting_case)
-    var twin = Player(1, seed: 3)
+    var twin = Player.with_seed_3()
     expect press(game, "b") == twin.press("1\r1=270\rsn1\r1=189\rh2=5\rb1b")
     expect read_scene(press(game, "2")) == read_scene(twin.press("2"))
     expect press(game, "u").contains("nothing to take back")

@@ -1,5 +1,4 @@
-// What's read from a book has to keep the rules, even if its checksum is right. With seed 3, the
-// first case's suspects are its first three chests, and the first is wrong.
+// What's read from a book has to keep the rules, even if its checksum is right.
 import bytes
 import ./app { App, SavedGame }
 import ./casebook { CaseNumber, Casebook }
@@ -11,7 +10,7 @@ import ./samples { honest }
 
 // Checks that a case with one recount and one hint is restored, but not after this change.
 fn is_case_refused(forge: fn(edit SavedInquiry)) -> Bool {
-  var player = Player(1, seed: 3)
+  var player = Player.with_seed_3()
   _ = player.press("2\rh")
   var saved = player.app.inquiry.saved()
   expect Inquiry.restore(levels[0], saved) == player.app.inquiry
@@ -117,7 +116,7 @@ fn restarted(player: Player) -> Player {
 }
 
 test "more than a megabyte of corrections can all be taken back after a restart" {
-  var saved = App.new(3, 1).saved()
+  var saved = Player.with_seed_3().app.saved()
   saved.current.inquiry.corrections =
     List.filled_by(300_000, at => Correction { chest: 0, before: 540 + at % 2 })
   expect bytes.encode(saved).size > 1 << 20

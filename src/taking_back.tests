@@ -1,5 +1,4 @@
-// What u does. With seed 3, the gap is +270, chests 1 to 3 are listed as 540, 630 and 300, and
-// chest 1 holds 270.
+// What u does.
 import ./detective { line_of_keys, number_near, read_scene }
 import ./player { Player }
 
@@ -8,7 +7,7 @@ const nothing = "There's nothing to take back."
 fn gap_in_all(screen: Str) -> Int { number_near(read_scene(screen).totals_line, "gap", 1) }
 
 test "u takes back a correction, and then has nothing to take back" {
-  var player = Player(1, seed: 3)
+  var player = Player.with_seed_3()
   screen = player.press("2=360\ru")
   expect read_scene(screen).mark(2) == "" and gap_in_all(screen) == 270
   expect read_scene(screen).remark == "Chest 2 is back to 630. The sums don't all agree yet."
@@ -17,7 +16,7 @@ test "u takes back a correction, and then has nothing to take back" {
 }
 
 test "u takes back the latest correction first, and so on to the clerk's list" {
-  var player = Player(1, seed: 3)
+  var player = Player.with_seed_3()
   opening = read_scene(player.press(""))
   expect gap_in_all(player.press("1=54\r3=30\r1=270\r")) == -270
   first = player.press("u")
@@ -29,7 +28,7 @@ test "u takes back the latest correction first, and so on to the clerk's list" {
 }
 
 test "restoring a chest is a correction, but a line that's refused or changes nothing isn't" {
-  var player = Player(1, seed: 3)
+  var player = Player.with_seed_3()
   opening = read_scene(player.press(""))
   scene = read_scene(player.press("1=270\r1=\ru"))
   expect scene.mark(1) == "→ 270"
@@ -38,7 +37,7 @@ test "restoring a chest is a correction, but a line that's refused or changes no
 }
 
 test "recounts and hints stay spent, and u does nothing once the case is won" {
-  var player = Player(1, seed: 3)
+  var player = Player.with_seed_3()
   scene = read_scene(player.press("1=54\r2\rhu"))
   expect scene.mark(1) == "" and scene.mark(2) == "✓" and scene.recounts == 1
   expect scene.mark(4) == "cleared" and scene.mark(5) == "cleared"
@@ -47,14 +46,14 @@ test "recounts and hints stay spent, and u does nothing once the case is won" {
 }
 
 test "u leaves the line that's being typed" {
-  var player = Player(1, seed: 3)
+  var player = Player.with_seed_3()
   screen = player.press("3=30\r1=27u")
   expect read_scene(screen).mark(3) == "" and screen.contains(" > 1=27_")
   expect player.press("0\r").contains("540 → 270")
 }
 
 test "u does nothing in a lost case, during a question or on another page" {
-  var player = Player(1, seed: 3)
+  var player = Player.with_seed_3()
   screen = player.press("2=360\r{each("s", "gy", "g", "q", "b", "bq", "?")}")
   before = player.app.saved().current
   expect player.press("u") == screen and player.app.saved().current == before
@@ -62,7 +61,7 @@ test "u does nothing in a lost case, during a question or on another page" {
 }
 
 test "the clerk's entry comes back in place of an amount that a recount has disproved" {
-  var player = Player(1, seed: 3)
+  var player = Player.with_seed_3()
   scene = read_scene(player.press("3=30\r1=54\r1={each(270, 99)}\r1\ru"))
   expect scene.mark(1) == "is 270!" and scene.mark(3) == "→ 30" and scene.recounts == 1
   expect scene.remark.starts_with(
@@ -71,12 +70,12 @@ test "the clerk's entry comes back in place of an amount that a recount has disp
 }
 
 test "an amount that a recount has found right does come back" {
-  var player = Player(1, seed: 3)
+  var player = Player.with_seed_3()
   expect player.press("1=270\r1=54\r1\ru").contains("540 → 270 ✓")
 }
 
 test "a correction that a recount has struck out still takes its turn" {
-  var player = Player(1, seed: 3)
+  var player = Player.with_seed_3()
   before = read_scene(player.press("3=30\r2=360\r2\r"))
   after = read_scene(player.press("u"))
   expect after.lines == before.lines and after.remark.starts_with("Chest 2 is back to 630. ")

@@ -1,5 +1,4 @@
-// What becomes of the keys that go into the line. With seed 3, chests 1 to 3 are listed as 540, 630
-// and 300, and chest 1 holds 270.
+// What becomes of the keys that go into the line.
 import ./detective { read_scene }
 import ./player { Player }
 
@@ -13,7 +12,7 @@ fn Player.expect_refusal(edit self, line: Str) {
 }
 
 test "a line with a stray character, a third number or five digits is refused" {
-  var player = Player(1, seed: 3)
+  var player = Player.with_seed_3()
   line = each("1,2", "1=27 2=5", "1=54000", "1=-270", "1=27o", "1 2 3", "00001", "1==2", "1=+27")
   _ = player.press(line)
   player.expect_refusal(line)
@@ -22,12 +21,12 @@ test "a line with a stray character, a third number or five digits is refused" {
 }
 
 test "Backspace takes a stray character out" {
-  var player = Player(1, seed: 3)
+  var player = Player.with_seed_3()
   expect player.press("1,2\x7f\x7f\r").contains("540 is 270!")
 }
 
 test "stray keys on an empty line, pastes and spare spaces are harmless" {
-  var player = Player(1, seed: 3)
+  var player = Player.with_seed_3()
   expect player.press(",x= ").contains(" > _")
   expect player.press("1 = 270 \r").contains("540 → 270")
   expect player.press("3 3\x1b[200~,7\x1b[201~0\r").contains("300 → 30")
@@ -51,7 +50,7 @@ fn plain_form(line: Str) -> Text? {
 
 // Types these keys, checking the line after each, and then checks what Enter does.
 fn expect_typed_or_refused(keys: Str) {
-  var player = Player(1, seed: 3), twin = Player(1, seed: 3), line = ""
+  var player = Player.with_seed_3(), twin = Player.with_seed_3(), line = ""
   for key in keys.chars {
     if key == '\x7f' {
       line = line.first_chars(min(line.char_count(), 12) - 1)

@@ -85,7 +85,7 @@ test "a mistyped line costs nothing" {
 }
 
 test "s waits for a line that's typed but not entered" {
-  var player = Player(1, seed: 3)
+  var player = Player.with_seed_3()
   screen = player.press("1=270s")
   expect screen.contains(" > 1=270_") and player.app.inquiry.stage is :open
   expect read_scene(screen).sums[0] == "1968"
@@ -94,7 +94,7 @@ test "s waits for a line that's typed but not entered" {
 }
 
 test "no key that doesn't edit or enter the line loses it, or ends the case behind it" {
-  var player = Player(1, seed: 3)
+  var player = Player.with_seed_3()
 
   // The list doesn't balance, balances but is wrong, or is right.
   _ = player.press(each("", "2=360\r", "1=270\r"))
