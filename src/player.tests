@@ -68,3 +68,35 @@ pub fn Player.sure_answer(self) -> Text {
 
   keys + @answer()
 }
+
+// What a generated test may do next. A chest's number may be one that doesn't exist.
+pub type Move =
+  | recount(u8)
+  | correct(u8, u8)
+  | correct_wildly(u8, u16)
+  | take_back
+  | hint
+  | type_answer
+  | guess
+  | solve
+  | give_up
+  | go_to(CaseNumber)
+
+// The largest case has 24 chests, so the numbers 0 and 25 are never a chest's.
+fn chest_number(choice: u8) -> Int { choice % 26 }
+
+pub fn Player.keys_for(self, move: Move) -> Text {
+  match move {
+    :recount(chest) => "{chest_number(chest)}\r"
+    :correct(chest, coins) => "{chest_number(chest)}={coins}\r"
+    :correct_wildly(chest, coins) => "{chest_number(chest)}={coins}\r"
+    :take_back => "u"
+    :hint => "h"
+    :type_answer | :guess | :solve if @app.inquiry.stage is not :open => "n"
+    :type_answer => @answer()
+    :guess => "{@answer()}s"
+    :solve => "{@sure_answer()}s"
+    :give_up => "gy"
+    :go_to(number) => "b{number}\x1b"
+  }
+}

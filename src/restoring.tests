@@ -5,7 +5,7 @@ import ./casebook { CaseNumber, Casebook }
 import ./inquiry { Correction, Inquiry, SavedInquiry }
 import ./levels { levels }
 import ./mystery { Chest }
-import ./player { Player }
+import ./player { Move, Player }
 import ./samples { honest }
 
 // Checks that a case with one recount and one hint is restored, but not after this change.
@@ -129,16 +129,6 @@ test "more than a megabyte of corrections can all be taken back after a restart"
   expect player.press("u").contains("nothing to take back")
 }
 
-type Move =
-  | recount(u8)
-  | correct(u8, u8)
-  | take_back
-  | hint
-  | guess
-  | solve
-  | give_up
-  | go_to(CaseNumber)
-
 type Moves = List<Move> where it.size <= 20
 
 test "a game that's restarted after every move plays just like one that never stops" (
@@ -148,17 +138,12 @@ test "a game that's restarted after every move plays just like one that never st
 ) {
   var steady = Player(case_number, seed), fitful = Player(case_number, seed)
   for move in moves {
-    keys = match move {
-      :go_to(number) => "b{number}\x1b"
-      _ if steady.app.is_finished() => "n1"
-      _ if steady.app.inquiry.stage is not :open => "n"
-      :recount(chest) => "{chest % 26}\r"
-      :correct(chest, coins) => "{chest % 26}={coins}\r"
-      :take_back => "u"
-      :hint => "h"
-      :guess => "{steady.answer()}s"
-      :solve => "{steady.sure_answer()}s"
-      :give_up => "gy"
+    keys = if steady.app.inquiry.stage is :open or move is :go_to(_) {
+      steady.keys_for(move)
+    } else if steady.app.is_finished() {
+      "n1"
+    } else {
+      "n"
     }
 
     _ = fitful.press(keys)

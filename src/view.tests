@@ -1,7 +1,7 @@
 import ./casebook { CaseNumber }
 import ./detective { answer_rows, number_near, read_scene, squeezed, sure_recounts }
 import ./palette
-import ./player { Player }
+import ./player { Move, Player }
 
 test "the first case is 270 over in one room" {
   var player = Player(1)
@@ -278,7 +278,7 @@ test "only the entries that a hint has cleared are dimmed" {
   expect dimmed.map(part => part.text.trim().to_int()) == cleared.map(line => some(line.entry))
 }
 
-type Step = key(u8) | recount(u8) | correct(u8, u16) | hint | answer
+type Step = stray_key(u8) | move(Move)
 
 test "no keys break the game, or push anything off the screen" (
   case_number: CaseNumber,
@@ -289,12 +289,8 @@ test "no keys break the game, or push anything off the screen" (
   keys = "0159= ,\r\x7f\x1bsuhgnyb?".char_list()
   for step in steps.first_items(25) {
     screen = player.press(match step {
-      :key(choice) => "{keys[choice % keys.size]}"
-      :recount(chest) => "{chest % 26}\r"
-      :correct(chest, coins) => "{chest % 26}={coins}\r"
-      :hint => "h"
-      :answer if player.app.inquiry.stage is :open => player.answer()
-      :answer => "n"
+      :stray_key(choice) => "{keys[choice % keys.size]}"
+      :move(move) => player.keys_for(move)
     })
 
     expect not screen.contains("…")
