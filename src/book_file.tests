@@ -5,6 +5,12 @@ with Fs, Disk, FileInfo, FileControl = FakeDisk.new()
 
 const megabyte = 1 << 20
 
+// Opening a book makes two changes to the disk and a save makes seven. One more lets both finish.
+const stopping_points = 2 + 7 + 1
+
+// Finishing a save that was cut off makes three more.
+const stopping_points_after_cut_off = stopping_points + 3
+
 // Any two sizes give contents that differ throughout.
 fn contents_of_size(size: Size) -> List<u8> {
   var rng = random.new(size)
@@ -102,7 +108,7 @@ fn try_to_save(contents: [u8]) -> Bool {
 test "a disk that fails at any step of a save leaves the old contents or the new" {
   (before, after) = (contents_of_size(1500), contents_of_size(each(1400, 5000)))
   _ = new_book(before)
-  Fs.failing_changes = [each(0..10)]
+  Fs.failing_changes = [each(0..stopping_points)]
   is_saved = try_to_save(after)
   Fs.failing_changes = []
   seen = read_again()
@@ -122,12 +128,16 @@ fn expect_old_or_new(after: List<u8>, changes: Int, seed: Int) {
 
 test "a power cut at any step of a save leaves the old contents or the new" {
   _ = new_book(contents_of_size(each(1500, 4500)))
-  expect_old_or_new(contents_of_size(each(1400, 5000)), each(0..10), each(0..20))
+  expect_old_or_new(contents_of_size(each(1400, 5000)), each(0..stopping_points), each(0..20))
 }
 
 test "so does a power cut while a very large book grows or shrinks" {
   _ = new_book(contents_of_size(megabyte))
-  expect_old_or_new(contents_of_size(each(1400, megabyte + 5000)), each(0..10), each(0..2))
+  expect_old_or_new(
+    contents_of_size(each(1400, megabyte + 5000)),
+    each(0..stopping_points),
+    each(0..2),
+  )
 }
 
 test "so does a power cut in one save after another" (seed: Int) {
@@ -135,6 +145,7 @@ test "so does a power cut in one save after another" (seed: Int) {
   _ = new_book("first")
   for _ in 0..20 {
     if rng.chance(0.3) { expect try_to_save(contents_of_size(rng.below(9000))) }
-    expect_old_or_new(contents_of_size(rng.below(9000)), rng.below(13), rng.below(1000))
+    contents = contents_of_size(rng.below(9000))
+    expect_old_or_new(contents, rng.below(stopping_points_after_cut_off), rng.below(1000))
   }
 }

@@ -6,32 +6,11 @@ import server/scenarios {
   HostProcess, main_host, read_file_bytes, run_command, set_disk_fault, start_command, write_file,
 }
 import ./detective { book_line, read_scene }
+import ./machine {
+  SaveStep, block_size, cut_off_save, expect_exit, kill, press, start, stored_book,
+}
 import ./main
 import ./player { Player }
-
-fn start(arguments: Str) -> HostProcess {
-  game = start_command(arguments, has_terminal: true)
-  scenarios.wait(200ms)
-  game
-}
-
-// Returns the text on the screen after these keys.
-fn press(game: HostProcess, keys: Str) -> Text {
-  game.type_text(keys)
-  scenarios.wait(200ms)
-  var pane = tui.Pane.new(80, 24, 0)
-  _ = pane.push(game.terminal_output().bytes)
-  pane.frame(0).text()
-}
-
-fn kill(game: HostProcess) {
-  game.signal(:kill)
-  _ = game.wait_for_exit(1s)
-}
-
-fn expect_exit(game: HostProcess, code: Int, message: Str) {
-  expect game.wait_for_exit(1s) == code and game.terminal_output().contains(message)
-}
 
 test "a killed game comes back with its recounts, hints, corrections and last words"
     with scenarios {
@@ -175,7 +154,7 @@ test "the book is in the home folder, and practice touches no file" with scenari
 test "a damaged book is refused, and so is a new game in a book that exists" with scenarios {
   scenarios.run(main.main, autostart: false, () => {
     kill(start("--book B"))
-    real = read_file_bytes("B") else panic("the first deal wasn't saved")
+    real = stored_book()
     for stored in [real, real[..real.size / 2], "hello".bytes, []] {
       write_file("B", stored)
       expect_exit(start("--book B --seed 3"), 2, "the book B exists already")
@@ -262,7 +241,7 @@ fn start_without_terminal(arguments: Str) -> HostProcess {
 
 test "with no terminal, no file is made or changed, whatever the options" with scenarios {
   scenarios.run(main.main, autostart: false, settings: ["HOME=/here"], () => {
-    cut_off_save("1\r", changes: 4)
+    cut_off_save("1\r", after: :spare_synced)
     _ = start("--book busy")
     write_file("torn", "hello")
     (arguments, code, message) = each(
@@ -284,19 +263,6 @@ test "with no terminal, no file is made or changed, whatever the options" with s
   })
 }
 
-fn stored_book() -> List<u8> { read_file_bytes("B") else panic("there's no book") }
-
-// Begins B, and leaves it as a kill would after this many of the disk's changes for a move.
-fn cut_off_save(move: Str, changes: Int) {
-  game = start("--book B --seed 3")
-  main_host().edit_disk(disk => disk.snapshot_at = changes)
-  _ = press(game, move)
-  kill(game)
-  if main_host().edit_disk(disk => disk.has_snapshot()) {
-    write_file("B", main_host().edit_disk(disk => copy disk.at_snapshot().files["B"]))
-  }
-}
-
 fn expect_damaged_or_showing(stored: [u8], seen: Str) {
   write_file("B", stored)
   game = start("--book B")
@@ -312,16 +278,18 @@ fn expect_damaged_or_showing(stored: [u8], seen: Str) {
 test "a recount that's first seen at a restart isn't given back when a byte changes"
     with scenarios {
   scenarios.run(main.main, autostart: false, () => {
-    cut_off_save("1\r", changes: 4)
+    cut_off_save("1\r", after: :spare_synced)
     game = start("--book B")
     seen = press(game, "")
     expect seen.contains("540 is 270!") and seen.contains("1 recount left")
     game.type_text("qy")
     expect game.wait_for_exit(1s) == 0
 
+    // This byte is a little way into the spare, if that's still there.
+    at = block_size + 104
     var changed = stored_book()
-    changed.grow_to(4201, 0)
-    changed[4200] = 'x'
+    changed.grow_to(at + 1, 0)
+    changed[at] = 'x'
     expect_damaged_or_showing(changed, seen)
   })
 }
@@ -329,9 +297,9 @@ test "a recount that's first seen at a restart isn't given back when a byte chan
 test "wherever a save was cut off, no damage takes back what the next start showed" with scenarios {
   scenarios.run(main.main, autostart: false, () => {
     kill(start("--book fresh --seed 3"))
-    old_size = (read_file_bytes("fresh") else panic("there's no book")).size
+    old_size = stored_book("fresh").size
 
-    cut_off_save(each("1\r", "h"), changes: each(0..=7))
+    cut_off_save(each("1\r", "h"), after: each(SaveStep.all))
     game = start("--book B")
     seen = press(game, "")
     kill(game)
@@ -349,8 +317,10 @@ test "wherever a save was cut off, no damage takes back what the next start show
 
 test "a start that can't finish a cut-off save doesn't show its move" with scenarios {
   scenarios.run(main.main, autostart: false, () => {
-    cut_off_save("1\r", changes: 4)
-    main_host().edit_disk(disk => disk.failing_changes = [each(0..5)])
+    cut_off_save("1\r", after: :spare_synced)
+
+    // A start syncs the book and its folder, and then takes the last three steps of the save.
+    main_host().edit_disk(disk => disk.failing_changes = [each(0..2 + 3)])
     game = start("--book B")
     expect_exit(game, 1, "the book B can't be saved")
     expect not game.terminal_output().contains("270")
@@ -360,14 +330,14 @@ test "a start that can't finish a cut-off save doesn't show its move" with scena
 
 test "a cut-off save isn't finished if its game is refused" with scenarios {
   scenarios.run(main.main, autostart: false, () => {
-    cut_off_save("1\r", changes: 4)
+    cut_off_save("1\r", after: :spare_synced)
 
     // This spare has the right checksum, but holds no game.
-    var stored = concat([stored_book()[..4096], "The Dragon's Miscount\n"])
+    var stored = concat([stored_book()[..block_size], "The Dragon's Miscount\n"])
     stored.put_le32(5)
     stored.put_le32(crc32(0, "hello"))
     stored.extend("hello")
-    stored.grow_to(8192, 0)
+    stored.grow_to(2 * block_size, 0)
     write_file("B", stored)
     expect_exit(start("--book B"), 1, "the book B is damaged")
     expect stored_book() == stored
@@ -379,7 +349,7 @@ test "a book that's copied over the one in play ends the game, and keeps its sta
     winner = start("--book A --seed 3")
     winner.type_text("1\r1=270\rsqy")
     expect winner.wait_for_exit(1s) == 0
-    backup = read_file_bytes("A") else panic("there's no book")
+    backup = stored_book("A")
 
     game = start("--book B --seed 3")
     write_file("B", backup)
@@ -426,9 +396,9 @@ fn meddled_with(stored: [u8], meddling: Meddling, backup: [u8]) -> List<u8> {
     :cut(at) => changed.truncate(at % stored.size)
     :empty => changed.clear()
     :append(more) => changed.extend(more)
-    :pad_like_a_save => changed.grow_to(8192, 0)
+    :pad_like_a_save => changed.grow_to(2 * block_size, 0)
     :add_spare => {
-      changed.grow_to(4096, 0)
+      changed.grow_to(block_size, 0)
       changed = changed + changed
     }
     :restore_backup => changed = backup
@@ -456,6 +426,27 @@ test "a move is saved only if the book is just as the game left it" (
     } else {
       expect_exit(game, 1, "the book B can't be saved")
       expect stored_book() == changed
+    }
+  })
+}
+
+fn as_block(record: [u8]) -> List<u8> { record + List.filled(block_size - record.size, u8(0)) }
+
+test "the steps of a save leave the book as their names say" with scenarios {
+  scenarios.run(main.main, autostart: false, () => {
+    game = start("--book A --seed 3")
+    before = stored_book("A")
+    _ = press(game, "1\r")
+    after = stored_book("A")
+
+    step = each(SaveStep.all)
+    cut_off_save("1\r", after: step)
+    expect stored_book() == match step {
+      :not_begun => before
+      :file_grown | :growth_synced => as_block(before) + as_block([])
+      :spare_written | :spare_synced => as_block(before) + as_block(after)
+      :front_written | :front_synced => after + as_block(before)[after.size..] + as_block(after)
+      :spare_cut_off => after
     }
   })
 }
