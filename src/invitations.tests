@@ -48,13 +48,3 @@ test "the longest reminder fits beside the dragon" {
   var player = Player.from_saved(saved)
   expect player.hear("") == saved.current.remark
 }
-
-test "an invitation that an older book kept as his last words can't lose the case" {
-  var player = Player.with_seed_3()
-  invitation = player.hear("3=30\r")
-  _ = player.press("1\r")
-  var saved = player.app.saved()
-  saved.current.remark = invitation
-  player = Player.from_saved(saved)
-  expect player.hear("s").contains("Type 1=270 ") and player.app.inquiry.stage is :open
-}

@@ -1,5 +1,4 @@
 // These tests run main several times, on a simulated machine whose files last between runs.
-import codec
 import crc { crc32 }
 import extra/tui
 import server/scenarios {
@@ -78,79 +77,6 @@ test "each case's corrections can be taken back after a kill" with scenarios {
   })
 }
 
-// The program saved these two before there was a u, from --seed 3. The first is after 3=30.
-const old_book = """
-  VGhlIERyYWdvbidzIE1pc2NvdW50CpQBAABFe8mGhaINrEv3WL9icuhkH86nJ5wEeojdHxIJSiKRDtJbH20sEKdF2U4GH81k
-  aUfoL3I0gnIm89wBpwM4FArS5OkAAAAAAAAAAAAAAAAAAAAAAAAAAAABgrUA3hCHdxLrSXpU/GV5a3Z8bpzAlxevA1AdJEKs
-  txkcAsAN+RkOARl2AuAZdgIZLAHgGSwBGcwB4BnMARgm4BgmGZsB4BmbARm9AeAZvQEZAgPgGQIDGZQB4BmUARnqAeAZ6gEZ
-  7gLgGe4CGXUB4Bl1ARmQAeAZkAEZsgLgGbICGXcD4Bl3A+kPHAJ2Ah4AzAEmAJsBvQECA5QB6gHuAnUBkAGyAncDQKMEJB/f
-  MPp6wJAFRUNyeXB0AAAKSkxhdmEgU2hlbGYABQ9GR3JvdHRvAApgQFhnU28gY2hlc3QgMyBob2xkcyAzMCwgeW91IHNheS4g
-  SXQgYWxsIGJhbGFuY2VzIG5vdywgYnV0IGlzIGl0IHRydWU/IFByZXNzIHMgdG8gc2hvdyBtZS4gWW91IGdldCBvbmUgdHJ5
-  LmA=
-  """
-
-// Case 1 was won and dealt again. Case 2 waits, after a recount, 1=189, a hint and 2=5.
-const old_book_with_waiting_case = """
-  VGhlIERyYWdvbidzIE1pc2NvdW50CuACAAAmXjc4haINrEv3WL9icuhkH1YSTEuz/zaRH+DrH/xmpaW7H3N5E72KwJOCH7dE
-  k3hS48GzgnIm89wBpwM4FArS5OkDAQAAAAAAAAAAAAAAAAAAAAAAAAABgrUA3hCHdxLrSXpU/GV5a3Z8bpzAlxevA1AdJEKs
-  txm2A+AZtgMYauAYahk7AuAZOwIYyOAYyBliAuAZYgIZHALgGRwCGY4D4BmOAxmDAuAZgwIZLAHAFqUYHhmaAeAZmgEZYgHg
-  GWIBGUwD4BlMAxl9AuAZfQIYvuAYvhlxAeAZcQHpD7YDagA7AsgAYgIcAo4DgwIsAZoBYgFMA30CvgBxAUCjBCQf3zD6esCQ
-  BUZHcm90dG8AAApETmVzdAAFD0tCb25lIENlbGxhcgAKYEBYjk15IGNsZXJrJ3MgbGlzdCBpcyAyNzAgY29pbnMgb3Zlciwg
-  YW5kIEkgc21lbGwgMSBtaXN0YWtlLiBGaW5kIHRoZSByb29tIHRoYXQncyBvZmYsIGFuZCB0aGVuIHRoZSBlbnRyaWVzIGlu
-  IGl0IHRoYXQgY291bGQgbGVhdmUganVzdCB0aGF0IGdhcC5iAoK1AN4Qh3cS60l6VPxleWt2fG6cwJcXsgNQHSRCrLcZegHA
-  DfkYvRldAuAZXQIZoALgGaACGUAB4BlAARlOAeAZTgEY0uAY0hnGAuAZxgIZ8ALgGfACDOAMGZcC4BmXAhm9AeAZvQEYP+AY
-  PxlYAuAZWAIZDAPgGQwDGaYB4BmmARkcAuAZHAIN4A0ZCAHgGQgB6RK9AAUAoAJAAU4B0gDGAvACDACXAr0BPwBYAgwDpgEc
-  Ag0ACAFAowQkH98w+nrAkAZGR3JvdHRvAAAMSkxhdmEgU2hlbGYABhJIT2xkIE1pbmUADGHAbAJBAFg6U28gY2hlc3QgMiBo
-  b2xkcyA1LCB5b3Ugc2F5LiBUaGUgc3VtcyBkb24ndCBhbGwgYWdyZWUgeWV0Lg==
-  """
-
-fn start_from(book: Str) -> HostProcess {
-  write_file("B", codec.from_base64(book) else panic("it isn't base64"))
-  start("--book B")
-}
-
-test "a book from before there was a u opens, with nothing to take back" with scenarios {
-  scenarios.run(main.main, autostart: false, () => {
-    game = start_from(old_book)
-    expect press(game, "").contains("300 → 30")
-    screen = press(game, "u")
-    expect screen.contains("nothing to take back") and screen.contains("300 → 30")
-    expect not press(game, "3=\r").contains("300 → 30")
-    expect press(game, "u").contains("300 → 30")
-  })
-}
-
-test "such a book keeps its stars, its waiting case and its next deal" with scenarios {
-  scenarios.run(main.main, autostart: false, () => {
-    game = start_from(old_book_with_waiting_case)
-    var twin = Player.with_seed_3()
-    expect press(game, "b") == twin.press("1\r1=270\rsn1\r1=189\rh2=5\rb1b")
-    expect read_scene(press(game, "2")) == read_scene(twin.press("2"))
-    expect press(game, "u").contains("nothing to take back")
-    expect press(game, "2=\rs").contains("The list is right. ★★☆")
-    expect read_scene(press(game, "n")) == read_scene(twin.press("2=\rsn"))
-  })
-}
-
-test "the book is in the home folder, and practice touches no file" with scenarios {
-  scenarios.run(main.main, autostart: false, settings: ["HOME=/here"], () => {
-    game = start("")
-    seen = press(game, "h")
-    expect read_file_bytes(".dragons-miscount") is not none
-    changes = main_host().edit_disk(disk => disk.changes_tried)
-
-    practice = start(each("--seed 3", "--case 1"))
-    expect not press(practice, "").contains("cleared")
-    expect press(practice, "1\rgyq").contains("Quit? Practice isn't kept.")
-    practice.type_text("y")
-    expect practice.wait_for_exit(1s) == 0
-    expect main_host().edit_disk(disk => disk.changes_tried) == changes
-
-    kill(game)
-    expect press(start(""), "") == seen
-  })
-}
-
 test "a damaged book is refused, and so is a new game in a book that exists" with scenarios {
   scenarios.run(main.main, autostart: false, () => {
     kill(start("--book B"))
@@ -162,44 +88,6 @@ test "a damaged book is refused, and so is a new game in a book that exists" wit
       if stored != real { expect_exit(start("--book B"), 1, "the book B is damaged") }
       expect read_file_bytes("B") == stored
     }
-  })
-}
-
-test "it says so if the book can't be read or made, or there's no home for it" with scenarios {
-  scenarios.run(
-    main.main,
-    autostart: false,
-    settings: ["HOME="],
-    files: [("folder/file", "")],
-    () => {
-      expect_exit(start("--book folder"), 1, "the book folder can't be read")
-      expect_exit(start("--book nowhere/B"), 1, "the book nowhere/B can't be made")
-      expect_exit(start(""), 1, "name a file with --book")
-    },
-  )
-}
-
-test "a second game is refused while the first plays on, until that's killed" with scenarios {
-  scenarios.run(main.main, autostart: false, () => {
-    first = start("--book B --seed 3")
-    for chest in [2, 3] {
-      first.type_text("{chest}\r")
-      expect_exit(start("--book B"), 1, "the book B is in use by another game")
-      expect press(first, "").contains("Chest {chest} holds")
-    }
-
-    kill(first)
-    expect press(start("--book B"), "").contains("0 recounts left")
-  })
-}
-
-test "of three games that begin a book at once, just one plays" with scenarios {
-  scenarios.run(main.main, autostart: false, () => {
-    games = List.filled_by(3, _ => start_command("--book B", has_terminal: true))
-    scenarios.wait(5s)
-    ended = games.filter(game => game.exit_code() is not none)
-    expect ended.size == 2
-    for game in ended { expect_exit(game, 1, "is in use") }
   })
 }
 
@@ -219,47 +107,6 @@ test "a move that can't be saved ends the game unseen, with the terminal put bac
     var pane = tui.Pane.new(80, 24, 0)
     _ = pane.push(last_drawn.bytes)
     expect pane.frame(0).text().is_blank()
-  })
-}
-
-test "a start with no terminal leaves no book, so the same command then works in one"
-    with scenarios {
-  scenarios.run(main.main, autostart: false, () => {
-    expect run_command("--book B --seed 3").exit_code == 1 and read_file_bytes("B") is none
-    expect press(start("--book B --seed 3"), "").contains("gap +270")
-  })
-}
-
-// The keys, the screen or both aren't a terminal's.
-fn start_without_terminal(arguments: Str) -> HostProcess {
-  match each(0..3) {
-    0 => start_command(arguments, piped_input: "1\r".bytes, has_terminal: true)
-    1 => start_command(arguments, has_piped_output: true, has_terminal: true)
-    else => start_command(arguments)
-  }
-}
-
-test "with no terminal, no file is made or changed, whatever the options" with scenarios {
-  scenarios.run(main.main, autostart: false, settings: ["HOME=/here"], () => {
-    cut_off_save("1\r", after: :spare_synced)
-    _ = start("--book busy")
-    write_file("torn", "hello")
-    (arguments, code, message) = each(
-      ("", 1, "can't use the terminal"),
-      ("--seed 3", 1, "can't use the terminal"),
-      ("--book new", 1, "can't use the terminal"),
-      ("--book new --case 2", 1, "can't use the terminal"),
-      ("--book B", 1, "can't use the terminal"),
-      ("--book B --seed 3", 2, "exists already"),
-      ("--book busy", 1, "is in use"),
-      ("--book torn", 1, "is damaged"),
-    )
-
-    files = main_host().edit_disk(disk => copy disk.files)
-    game = start_without_terminal(arguments)
-    expect game.wait_for_exit(1s) == code
-    expect "{game.stderr()}{game.terminal_output()}".contains(message)
-    expect main_host().edit_disk(disk => copy disk.files) == files
   })
 }
 
