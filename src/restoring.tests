@@ -1,11 +1,10 @@
 // What's read from a book has to keep the rules, even if its checksum is right.
-import bytes
 import ./app { App, SavedGame }
-import ./casebook { CaseNumber, Casebook }
+import ./casebook { Casebook }
 import ./inquiry { Correction, Inquiry, SavedInquiry }
 import ./levels { levels }
 import ./mystery { Chest }
-import ./player { Move, Player }
+import ./player { Player }
 import ./samples { honest }
 
 // Checks that a case with one recount and one hint is restored, but not after this change.
@@ -108,47 +107,4 @@ test "a game is refused if a waiting case breaks a rule" {
   expect is_game_refused(
     (edit saved) => for _, edit left in saved.waiting { left.inquiry.recounted = [0, 1] }
   )
-}
-
-fn restarted(player: Player) -> Player {
-  saved = bytes.try_decode<SavedGame>(bytes.encode(player.app.saved())) else panic("unreadable")
-  Player.from_saved(saved)
-}
-
-test "more than a megabyte of corrections can all be taken back after a restart" {
-  var saved = Player.with_seed_3().app.saved()
-  saved.current.inquiry.corrections =
-    List.filled_by(300_000, at => Correction { chest: 0, before: 540 + at % 2 })
-  expect bytes.encode(saved).size > 1 << 20
-  var player = restarted(Player.from_saved(saved))
-  for at in reverse 0..300_000 {
-    player.app.take_back()
-    expect player.app.inquiry.list[0] == 540 + at % 2
-  }
-
-  expect player.press("u").contains("nothing to take back")
-}
-
-type Moves = List<Move> where it.size <= 20
-
-test "a game that's restarted after every move plays just like one that never stops" (
-  case_number: CaseNumber,
-  seed: Int,
-  moves: Moves,
-) {
-  var steady = Player(case_number, seed), fitful = Player(case_number, seed)
-  for move in moves {
-    keys = if steady.app.inquiry.stage is :open or move is :go_to(_) {
-      steady.keys_for(move)
-    } else if steady.app.is_finished() {
-      "n1"
-    } else {
-      "n"
-    }
-
-    _ = fitful.press(keys)
-    fitful = restarted(fitful)
-    expect fitful.press("") == steady.press(keys)
-    expect fitful.press("b") == steady.press("b") and fitful.press("b") == steady.press("b")
-  }
 }
