@@ -1,3 +1,5 @@
+import ./detective { read_scene, squeezed }
+import ./player { Player }
 import ./slips { possible_contents }
 
 // Works out a gap's possible values as a player would, from the words of a trace's rule.
@@ -71,4 +73,42 @@ test "the page of rules excludes each reading of an entry that the hints don't c
       expect page.contains(limit else panic("no rule is against {entry} for {reading}"))
     }
   }
+}
+
+test "the rules fit on one page, and the case waits behind them" {
+  var player = Player(1)
+  before = player.press("")
+  screen = player.press("?1\r")
+  expect screen.contains("The dragon's counts are right.") and not screen.contains("…")
+  expect player.press(each("\x1b", "?", "q")) == before
+}
+
+test "the rules explain luck and the book" {
+  var player = Player(1)
+  page = squeezed(player.press("?"))
+  expect page.contains("is lucky, and earns just one star.") and page.contains("b Open the book")
+  expect page.contains("except in practice.") and page.ends_with("back to the case")
+}
+
+test "the rules explain u" {
+  var player = Player(1)
+  page = squeezed(player.press("?"))
+  expect page.contains(" u Take back your last correction, then the one before. It's free. s Show")
+}
+
+test "the rules say why 712 is dismissed, although 712 for 217 would leave just that gap" {
+  var player = Player(2, seed: 5)
+  screen = player.press("h")
+  expect read_scene(screen).gap() == 712 - 217 and screen.contains("712 cleared")
+  expect player.press("?").contains("neighboring")
+}
+
+test "the lens is lent only in the last two cases, and looking is free" {
+  case_number = each(1..=7)
+  var player = Player(case_number)
+  entry = player.app.inquiry.ledger().entries[2]
+  screen = player.press("3")
+  expect screen.contains("the {entry} of chest 3 could stand for") == (case_number >= 6)
+  expect screen.contains("{10 * entry}  a zero too few  gap -{9 * entry}") == (case_number >= 6)
+  expect player.app.inquiry.recounted.is_empty()
 }

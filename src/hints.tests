@@ -1,7 +1,9 @@
 import random
 import ./deal { deal }
+import ./detective { read_scene, sure_recounts }
 import ./levels { levels }
 import ./mystery { Chest, Mystery, RoomPlan }
+import ./player { Player }
 import ./samples { cave_and_crypt, honest, three_suspects }
 
 test "hints clear the bystanders, guide the recounts and then name the mistake" {
@@ -99,4 +101,55 @@ test "a player who only obeys the hints wins every case" {
     obey_hints(edit inquiry)
     expect inquiry.stage is :won
   }
+}
+
+test "a hint marks the chests that it dismisses, and costs a star" {
+  var player = Player(1)
+  screen = player.press("h")
+  expect screen.contains("Forget #") and screen.count("cleared") == 2
+  expect not screen.contains("540 cleared") and not screen.contains("300 cleared")
+  expect player.press("{player.sure_answer()}s").contains("★★☆")
+    and player.app.book.total_stars() == 2
+}
+
+test "h only repeats what a recount found until it's put right, and that's free" {
+  var player = Player(3)
+  _ = player.press("1\r")
+  for _ in 0..3 {
+    screen = player.press("h")
+    expect read_scene(screen).remark.contains("Type 1=315 ") and not screen.contains("cleared")
+  }
+
+  expect player.press("1=315\r14=466\rs").contains("The list is right. ★★★")
+}
+
+test "the hint after a reminder is the first that counts" {
+  var player = Player(3)
+  expect player.hear("1\rh1=315\rh").starts_with("Forget #11, #12, #13 and #15 ")
+  expect player.press("14=466\rs").contains("The list is right. ★★☆")
+}
+
+test "a hint doesn't dismiss the chest whose correction has put its room off" {
+  var player = Player(1)
+  expect read_scene(player.press("")).gaps[0] == "0 ✓"
+  expect read_scene(player.press("1=5\r")).gaps[0] == "-34"
+  expect player.hear("h") == "Chest 1 was right as it was. Type 1= to restore it."
+}
+
+test "a hint that lists the suspects doesn't leave out one that has to be wrong" {
+  var player = Player(3)
+  expect player.answer().contains("14=466")
+  remark = player.hear("6\rhhh")
+  expect remark.starts_with("You've squandered") and remark.contains("#14")
+}
+
+test "a recount that's safe by the last case's briefing isn't called squandered" {
+  var player = Player(7, seed: 1951)
+  scene = read_scene(player.press(""))
+  expect scene.remark.contains("Two of them are hiding under my burnt tallies.")
+  burnt = scene.lines.filter(line => not scene.tallies.has(line.room))
+  theories = scene.theories().filter(theory => burnt.count(line => theory.has(line.number)) == 2)
+  number = each(sure_recounts(theories, scene.recounts))
+  _ = player.recount_and_correct(number)
+  expect not player.press("hhhhh").contains("squandered")
 }

@@ -4,7 +4,7 @@ import extra/term_ui as ui
 import extra/tui { Frame }
 import ./app { App, SavedGame }
 import ./casebook { CaseNumber }
-import ./detective { read_scene }
+import ./detective { number_near, read_scene }
 import ./strategy { safe_recount }
 import ./view { show }
 
@@ -99,4 +99,16 @@ pub fn Player.keys_for(self, move: Move) -> Text {
     :give_up => "gy"
     :go_to(number) => "b{number}\x1b"
   }
+}
+
+// The number on the screen of the chest that has this entry. The first case always has 540 and 300.
+pub fn Player.number_of(self, entry: Int) -> Int {
+  1 + (@app.inquiry.ledger().entries.find_where(listed => listed == entry) else panic("not listed"))
+}
+
+// Has a chest recounted, and types what it holds, so that no reminder stands before the hints.
+pub fn Player.recount_and_correct(edit self, number: Int) -> Int {
+  coins = number_near(@press("{number}\r"), "holds", 1)
+  _ = @press("{number}={coins}\r")
+  coins
 }

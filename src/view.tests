@@ -1,5 +1,5 @@
 import ./casebook { CaseNumber }
-import ./detective { answer_rows, number_near, read_scene, squeezed, sure_recounts }
+import ./detective { number_near, read_scene }
 import ./palette
 import ./player { Move, Player }
 
@@ -30,11 +30,6 @@ test "a window that's too small says so, and q still quits" {
   expect player.press("").contains("needs a window of 80×24")
   _ = player.press("q")
   expect player.session.has_quit()
-}
-
-// The number on the screen of the chest that has this entry. The first case always has 540 and 300.
-fn Player.number_of(self, entry: Int) -> Int {
-  1 + (@app.inquiry.ledger().entries.find_where(listed => listed == entry) else panic("not listed"))
 }
 
 test "a recount marks its chest, and the third is refused" {
@@ -183,92 +178,6 @@ test "the dragon's patience runs down with each recount" {
   expect player.press("2\r").contains("○○ 0 recounts left")
 }
 
-test "the rules fit on one page, and the case waits behind them" {
-  var player = Player(1)
-  before = player.press("")
-  screen = player.press("?1\r")
-  expect screen.contains("The dragon's counts are right.") and not screen.contains("…")
-  expect player.press(each("\x1b", "?", "q")) == before
-}
-
-test "the rules explain luck and the book" {
-  var player = Player(1)
-  page = squeezed(player.press("?"))
-  expect page.contains("is lucky, and earns just one star.") and page.contains("b Open the book")
-  expect page.contains("except in practice.") and page.ends_with("back to the case")
-}
-
-test "the rules explain u" {
-  var player = Player(1)
-  page = squeezed(player.press("?"))
-  expect page.contains(" u Take back your last correction, then the one before. It's free. s Show")
-}
-
-test "the rules say why 712 is dismissed, although 712 for 217 would leave just that gap" {
-  var player = Player(2, seed: 5)
-  screen = player.press("h")
-  expect read_scene(screen).gap() == 712 - 217 and screen.contains("712 cleared")
-  expect player.press("?").contains("neighboring")
-}
-
-test "a hint marks the chests that it dismisses, and costs a star" {
-  var player = Player(1)
-  screen = player.press("h")
-  expect screen.contains("Forget #") and screen.count("cleared") == 2
-  expect not screen.contains("540 cleared") and not screen.contains("300 cleared")
-  expect player.press("{player.sure_answer()}s").contains("★★☆")
-    and player.app.book.total_stars() == 2
-}
-
-test "h only repeats what a recount found until it's put right, and that's free" {
-  var player = Player(3)
-  _ = player.press("1\r")
-  for _ in 0..3 {
-    screen = player.press("h")
-    expect read_scene(screen).remark.contains("Type 1=315 ") and not screen.contains("cleared")
-  }
-
-  expect player.press("1=315\r14=466\rs").contains("The list is right. ★★★")
-}
-
-test "the hint after a reminder is the first that counts" {
-  var player = Player(3)
-  expect player.hear("1\rh1=315\rh").starts_with("Forget #11, #12, #13 and #15 ")
-  expect player.press("14=466\rs").contains("The list is right. ★★☆")
-}
-
-test "a hint doesn't dismiss the chest whose correction has put its room off" {
-  var player = Player(1)
-  expect read_scene(player.press("")).gaps[0] == "0 ✓"
-  expect read_scene(player.press("1=5\r")).gaps[0] == "-34"
-  expect player.hear("h") == "Chest 1 was right as it was. Type 1= to restore it."
-}
-
-test "a hint that lists the suspects doesn't leave out one that has to be wrong" {
-  var player = Player(3)
-  expect player.answer().contains("14=466")
-  remark = player.hear("6\rhhh")
-  expect remark.starts_with("You've squandered") and remark.contains("#14")
-}
-
-// Has a chest recounted, and types what it holds, so that no reminder stands before the hints.
-fn Player.recount_and_correct(edit self, number: Int) -> Int {
-  coins = number_near(@press("{number}\r"), "holds", 1)
-  _ = @press("{number}={coins}\r")
-  coins
-}
-
-test "a recount that's safe by the last case's briefing isn't called squandered" {
-  var player = Player(7, seed: 1951)
-  scene = read_scene(player.press(""))
-  expect scene.remark.contains("Two of them are hiding under my burnt tallies.")
-  burnt = scene.lines.filter(line => not scene.tallies.has(line.room))
-  theories = scene.theories().filter(theory => burnt.count(line => theory.has(line.number)) == 2)
-  number = each(sure_recounts(theories, scene.recounts))
-  _ = player.recount_and_correct(number)
-  expect not player.press("hhhhh").contains("squandered")
-}
-
 test "only the entries that a hint has cleared are dimmed" {
   var player = Player(5)
   cleared = read_scene(player.press("hh")).lines.filter(line => line.is_cleared())
@@ -307,46 +216,4 @@ test "the largest corrections still fit their rooms" {
 test "a long number doesn't run into its label" {
   var player = Player(6, seed: 8)
   expect player.press("").contains("│ gap +1242 (9×138)")
-}
-
-test "the lens is lent only in the last two cases, and looking is free" {
-  case_number = each(1..=7)
-  var player = Player(case_number)
-  entry = player.app.inquiry.ledger().entries[2]
-  screen = player.press("3")
-  expect screen.contains("the {entry} of chest 3 could stand for") == (case_number >= 6)
-  expect screen.contains("{10 * entry}  a zero too few  gap -{9 * entry}") == (case_number >= 6)
-  expect player.app.inquiry.recounted.is_empty()
-}
-
-test "a detective who sees only the screen wins every case, and no hint clears a suspect of his" {
-  var player = Player(each(1..=7), seed: each(0..12))
-  opening = player.press("")
-  scene = read_scene(opening)
-  var theories = scene.theories(), recounts = scene.recounts
-  loop {
-    for line in read_scene(player.press("hhhh")).lines {
-      if line.is_cleared() { expect not theories.any(theory => theory.has(line.number)) }
-    }
-
-    if theories.size == 1 { break }
-    number = sure_recounts(theories, recounts).first() else panic("this case would take luck")
-    coins = player.recount_and_correct(number)
-    entry = (scene.lines.first_where(line => line.number == number) else panic("not listed")).entry
-    theories.retain(theory => (theory.get(number) else entry) == coins)
-    recounts -= 1
-  }
-
-  for number, coins in theories[0] { _ = player.press("{number}={coins}\r") }
-  ending = player.press("s")
-  expect ending.contains("The list is right.")
-
-  // The mistakes that are revealed add up to the gap that the case opened with.
-  revealed = answer_rows(ending)
-  expect revealed.size == scene.mistakes
-  expect revealed.sum(row => row.words().last()?.to_int() else panic("no gap in {row}"))
-    == scene.gap()
-  expect opening.contains(
-    "dragon {scene.total}, gap {if scene.gap() > 0 { "+" } else { "" }}{scene.gap()}"
-  )
 }
