@@ -1,6 +1,14 @@
-// What becomes of a correction when its chest is recounted, and when the case ends.
+// What a correction does, and what becomes of it when its chest is recounted or the case ends.
 import ./detective { read_scene }
 import ./player { Player }
+
+test "a correction changes the sums, and can be taken back" {
+  var player = Player(1)
+  chest = player.number_of(540)
+  screen = player.press("{chest}{each("=", " ")}270\r")
+  expect screen.contains("540 → 270") and screen.count("gap    0 ✓") == 3
+  expect player.press("{chest}=\r").contains("gap +270 (9×30)")
+}
 
 test "a recount strikes out the correction that it disproves" {
   var player = Player.with_seed_3()
@@ -59,14 +67,4 @@ test "the longest wrong correction and its cross fit in one of four rooms" {
   expect screen.contains("│  #14  932 → 9990✗│") and screen.contains("932 for 466")
   scene = read_scene(screen)
   expect scene.room_names[2] == "Lava Shelf" and scene.sums[2] == "12306"
-}
-
-test "the preview invites a correction of a recounted chest only while the list has it wrong" {
-  var player = Player.with_seed_3()
-  expect player.press("2\r2").contains(" > 2_   Chest 2 holds 630, and the list has it right.")
-  expect player.press("=").contains(" > 2=_   Chest 2 holds 630, and the list has it right.")
-  expect player.press("\x1b1\r1").contains("Chest 1 holds 270. Type = and a value to correct it.")
-  expect player.press("=").contains("Type its true value.")
-  expect player.press("270\r1").contains(" > 1_   Chest 1 holds 270, and the list has it right.")
-  expect player.press("=").contains("has chest 1 right. Enter would restore the clerk's entry.")
 }

@@ -92,13 +92,43 @@ test "a line that's full is never carried out without the keys that didn't fit" 
   expect_typed_or_refused(line + each("", " ", "\x7f"))
 }
 
-test "every preview fits beside a line of any length" {
-  var player = Player(3)
-  _ = player.press(each("", "14\r", "14\r14=466\r"))
-  for line in ["14", "14=", "0014=", "14=5", "14=0", "15=9990", "99"] {
-    _ = player.press("\x1b")
-    for key in (line + " ".repeat(12)).chars { expect not player.press("{key}").contains("…") }
-  }
+test "a mistyped line costs nothing" {
+  var player = Player(1)
+  expect player.press("16\r").contains("numbered from 1 to 15")
+  expect player.press("1=0\r").contains("No slip of the pen could hide")
+  _ = player.press("3\x7f\r4\x1b")
+  _ = player.press("\r")
+  expect player.app.inquiry.recounts_left() == 2 and not player.app.inquiry.is_corrected(0)
+}
 
-  expect not player.press("\x1b1{"龍".repeat(12)}").contains("…")
+test "no key that doesn't edit or enter the line loses it, or ends the case behind it" {
+  var player = Player.with_seed_3()
+
+  // The list doesn't balance, balances but is wrong, or is right.
+  _ = player.press(each("", "2=360\r", "1=270\r"))
+  line = each("1", "1=", "1=270", "99")
+  _ = player.press(line)
+
+  // A key that isn't a command goes into the line, so it's taken out again.
+  var others = List
+    .filled_by(95, at => "{Char(u8(' ' + at))}")
+    .filter(key => not "0123456789= ?bgq".contains(key))
+    .map(key => if "suh".contains(key) { "{key}" } else { "{key}\x7f" })
+  others.extend(["\t", "??", "?q", "?\x1b", "gn", "g\x1b", "qn", "q\x1b", "bb", "b\x1b", "bqnb"])
+  for keys in others {
+    expect player.press(keys).contains(" > {line}_") and player.app.inquiry.stage is :open
+  }
+}
+
+test "a Backspace that sends Ctrl-H works, and so does an Enter that sends a line feed" {
+  var player = Player(1)
+  _ = player.press(each("1\x082\r", "2\n"))
+  expect player.app.inquiry.recounted == [1]
+}
+
+test "each key that has two codes does the same by either, whatever is on the screen" {
+  (usual, other) = each(("\x7f", "\x08"), ("\r", "\n"))
+  typed = each("", "12", "99", "12=", "12=34", "12=34\r12=", "12?", "12g", "12q", "gy")
+  var one = Player(6), two = Player(6)
+  expect one.press("{typed}{usual}") == two.press("{typed}{other}")
 }

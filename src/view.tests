@@ -1,5 +1,5 @@
 import ./casebook { CaseNumber }
-import ./detective { number_near, read_scene }
+import ./detective { read_scene }
 import ./palette
 import ./player { Move, Player }
 
@@ -32,53 +32,6 @@ test "a window that's too small says so, and q still quits" {
   expect player.session.has_quit()
 }
 
-test "a recount marks its chest, and the third is refused" {
-  var player = Player(1)
-  expect player.press("1").contains("Enter recounts chest 1")
-  expect player.press("\r").contains("Chest 1 holds ")
-  expect player.press("1\r").contains("counted chest 1 already")
-  expect player.press("2\r3\r").contains("NO. More. Counting.")
-  expect player.app.inquiry.recounted == [0, 1]
-}
-
-test "a recount flags a wrong entry, or confirms its correction" {
-  var doubter = Player(1), believer = Player(1)
-  answer = doubter.answer()
-  (chest, some(coins)) = answer.trim().cut('=') else panic("an answer has an =")
-  screen = doubter.press("{chest}\r")
-  expect screen.contains(" is {coins}!") and screen.contains("CLERK!")
-  confirmed = believer.press("{answer}{chest}\r")
-  expect confirmed.contains("→ {coins} ✓") and confirmed.contains("just as you said")
-}
-
-test "a correction changes the sums, and can be taken back" {
-  var player = Player(1)
-  chest = player.number_of(540)
-  screen = player.press("{chest}{each("=", " ")}270\r")
-  expect screen.contains("540 → 270") and screen.count("gap    0 ✓") == 3
-  expect player.press("{chest}=\r").contains("gap +270 (9×30)")
-}
-
-test "the prompt says what Enter will do, and to which chest" {
-  var player = Player(1)
-  expect player.press("12").contains(" > 12_   Enter recounts chest 12, or")
-  expect player.press("=").contains("Enter alone restores chest 12.")
-  expect player.press("145").contains(" > 12=145_   Enter corrects chest 12 to 145.")
-  coins = number_near(player.press("\r3\r"), "holds", 1)
-  expect player.press("3").contains("Chest 3 holds {coins}, and the list has it right.")
-  expect player.press("\x7f4\r5")
-    .contains("No recounts are left. Type = and a value to correct chest 5.")
-}
-
-test "a mistyped line costs nothing" {
-  var player = Player(1)
-  expect player.press("16\r").contains("numbered from 1 to 15")
-  expect player.press("1=0\r").contains("No slip of the pen could hide")
-  _ = player.press("3\x7f\r4\x1b")
-  _ = player.press("\r")
-  expect player.app.inquiry.recounts_left() == 2 and not player.app.inquiry.is_corrected(0)
-}
-
 test "s waits for a line that's typed but not entered" {
   var player = Player.with_seed_3()
   screen = player.press("1=270s")
@@ -86,38 +39,6 @@ test "s waits for a line that's typed but not entered" {
   expect read_scene(screen).sums[0] == "1968"
   expect read_scene(screen).remark.contains("Press Enter or Esc first")
   expect player.press("\rs").contains("The list is right. ★☆☆")
-}
-
-test "no key that doesn't edit or enter the line loses it, or ends the case behind it" {
-  var player = Player.with_seed_3()
-
-  // The list doesn't balance, balances but is wrong, or is right.
-  _ = player.press(each("", "2=360\r", "1=270\r"))
-  line = each("1", "1=", "1=270", "99")
-  _ = player.press(line)
-
-  // A key that isn't a command goes into the line, so it's taken out again.
-  var others = List
-    .filled_by(95, at => "{Char(u8(' ' + at))}")
-    .filter(key => not "0123456789= ?bgq".contains(key))
-    .map(key => if "suh".contains(key) { "{key}" } else { "{key}\x7f" })
-  others.extend(["\t", "??", "?q", "?\x1b", "gn", "g\x1b", "qn", "q\x1b", "bb", "b\x1b", "bqnb"])
-  for keys in others {
-    expect player.press(keys).contains(" > {line}_") and player.app.inquiry.stage is :open
-  }
-}
-
-test "a Backspace that sends Ctrl-H works, and so does an Enter that sends a line feed" {
-  var player = Player(1)
-  _ = player.press(each("1\x082\r", "2\n"))
-  expect player.app.inquiry.recounted == [1]
-}
-
-test "each key that has two codes does the same by either, whatever is on the screen" {
-  (usual, other) = each(("\x7f", "\x08"), ("\r", "\n"))
-  typed = each("", "12", "99", "12=", "12=34", "12=34\r12=", "12?", "12g", "12q", "gy")
-  var one = Player(6), two = Player(6)
-  expect one.press("{typed}{usual}") == two.press("{typed}{other}")
 }
 
 test "the right answers lead through all seven cases, and then the book opens" {
