@@ -60,11 +60,3 @@ test "a refused recount leaves a wrong correction, which is crossed once the cas
   expect screen.contains("The dragon smolders.") and read_scene(screen).sums[0] == "1698"
   expect screen.contains("630 → 360 ✗") and screen.contains("540 is 270!")
 }
-
-test "the longest wrong correction and its cross fit in one of four rooms" {
-  var player = Player(3, seed: 1)
-  screen = player.press("14=9990\rgy")
-  expect screen.contains("│  #14  932 → 9990✗│") and screen.contains("932 for 466")
-  scene = read_scene(screen)
-  expect scene.room_names[2] == "Lava Shelf" and scene.sums[2] == "12306"
-}

@@ -1,7 +1,6 @@
 // A list that balances, though a recount has exposed a mistake in it.
 import ./detective { book_line }
 import ./player { Player }
-import ./speech
 
 test "after a correction, the dragon reminds me of his recount, and doesn't invite s" {
   var player = Player.with_seed_3()
@@ -39,12 +38,4 @@ test "a typed line or a list that doesn't balance is answered before any reminde
   expect player.hear("1\r3=31\r") == "So chest 3 holds 31, you say. The sums don't all agree yet."
   expect player.hear("s").contains("doesn't even add up")
   expect player.hear("3=30\r2s").contains("Press Enter or Esc first")
-}
-
-test "the longest reminder fits beside the dragon" {
-  var saved = Player(1).app.saved()
-  saved.current.remark = "Chest 24 is back to 999, since my recount disproved your 9989. "
-    + "It all balances now, but {speech.hint(:reminder(23, 9990))}"
-  var player = Player.from_saved(saved)
-  expect player.hear("") == saved.current.remark
 }

@@ -1,9 +1,6 @@
 // What a win earns while more than one explanation still fits.
-import extra/term_ui as ui
 import ./detective { read_scene }
-import ./dragon
-import ./player { Player, smallest_window }
-import ./speech
+import ./player { Player }
 
 fn expect_lucky_win(screen: Str, chests: Str) {
   expect screen.contains("The list is right. ★☆☆")
@@ -37,14 +34,4 @@ test "the dragon doesn't name a wrong chest that every explanation agrees on" {
   keys = "11\r7=466\r11=315\r16=216\r"
   expect_lucky_win(guesser.press("{keys}s"), "#14 and #16")
   expect reasoner.press("{keys}16\rs").contains("The list is right. ★★★")
-}
-
-test "the dragon has room to name every chest in three of the largest rooms" {
-  var session = ui.Session.new(smallest_window)
-  remark = speech.guessed(List.filled_by(18, at => Size(at + 6)))
-  frame = session.render((edit provider) => with ui.View = edit provider {
-    dragon.show(Player(5).app.inquiry, remark)
-  })
-
-  expect frame.text().contains("star.”") and frame.text().contains("Patience")
 }

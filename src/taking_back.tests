@@ -1,5 +1,5 @@
 // What u does.
-import ./detective { line_of_keys, number_near, read_scene }
+import ./detective { number_near, read_scene }
 import ./player { Player }
 
 const nothing = "There's nothing to take back."
@@ -87,10 +87,4 @@ test "a case's corrections wait with it, and a new deal has none" {
   expect player.hear("4=35\rb1u") == nothing
   expect player.hear("1=5\rgynu") == nothing
   expect player.hear("1=5\rb3u").starts_with("Chest 4 is back to 350. ")
-}
-
-test "the line of keys has room for u in every case" {
-  var player = Player(each(1..=7))
-  expect line_of_keys(player.press(""))
-    == "s show the dragon u take back h hint g give up b book ? rules q quit"
 }

@@ -1,0 +1,27 @@
+import ./player { Player, smallest_window }
+import ./speech
+
+test "the dragon's patience runs down with each recount" {
+  var player = Player(1)
+  expect player.press("").contains("●● 2 recounts left   1 mistake in all")
+  expect player.press("1\r").contains("●○ 1 recount left")
+  expect player.press("2\r").contains("○○ 0 recounts left")
+}
+
+test "the longest reminder fits beside the dragon" {
+  var saved = Player(1).app.saved()
+  saved.current.remark = "Chest 24 is back to 999, since my recount disproved your 9989. "
+    + "It all balances now, but {speech.hint(:reminder(23, 9990))}"
+  var player = Player.from_saved(saved)
+  expect player.hear("") == saved.current.remark
+}
+
+test "the dragon has room to name every chest in three of the largest rooms" {
+  var session = ui.Session.new(smallest_window)
+  remark = speech.guessed(List.filled_by(18, at => Size(at + 6)))
+  frame = session.render((edit provider) => with ui.View = edit provider {
+    show(Player(5).app.inquiry, remark)
+  })
+
+  expect frame.text().contains("star.”") and frame.text().contains("Patience")
+}
