@@ -1,6 +1,6 @@
 import random
 import ./deal { deal }
-import ./detective { book_line, read_scene }
+import ./detective { book_line, number_near, read_scene }
 import ./player { Player }
 
 test "the book lists the seven cases, with their scores and locks" {
@@ -17,6 +17,18 @@ test "the book lists the seven cases, with their scores and locks" {
     "The Grand Audit ☆☆☆ 0 0 locked",
   ]
   expect not screen.contains("…")
+}
+
+fn cases_pointed_at(screen: Str) -> List<Int> {
+  screen.lines().filter(row => row.contains(">")).map(row => number_near(row, ">", 1))
+}
+
+test "the book points at just the case that's being played" {
+  var player = Player(3, seed: 1)
+  expect cases_pointed_at(player.press("b")) == [3]
+  screen = player.press("1b")
+  expect cases_pointed_at(screen) == [1]
+  expect [1, 3].all(number => book_line(screen, number).ends_with("list waiting"))
 }
 
 test "the case and its typed line wait behind the book" {

@@ -25,3 +25,15 @@ test "the dragon has room to name every chest in three of the largest rooms" {
 
   expect frame.text().contains("star.”") and frame.text().contains("Patience")
 }
+
+// His picture begins below the title bar, and has his eye in its second row.
+fn eye(screen: Str) -> Char { screen.lines()[2].char_list()[16] }
+
+test "the dragon's eye narrows with each recount, and shows the verdict" {
+  var player = Player.with_seed_3(), quitter = Player.with_seed_3()
+  expect eye(player.press("")) == 'o'
+  expect eye(player.press("2\r")) == 'ò'
+  expect eye(player.press("3\r")) == 'Ò'
+  expect eye(player.press("1=270\rs")) == '^'
+  expect eye(quitter.press("gy")) == '*'
+}

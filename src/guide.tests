@@ -112,3 +112,11 @@ test "the lens is lent only in the last two cases, and looking is free" {
   expect screen.contains("{10 * entry}  a zero too few  gap -{9 * entry}") == (case_number >= 6)
   expect player.app.inquiry.recounted.is_empty()
 }
+
+test "the lens stays on a chest whose amount can't be read, but not on a number that can't" {
+  var player = Player(6, seed: 8)
+  refused = player.press("3=27o")
+  expect refused.contains("will be refused") and refused.contains("the 43 of chest 3")
+  unnamed = player.press("\x1b3,")
+  expect unnamed.contains("Swapped digits") and not unnamed.contains("Under the lens")
+}

@@ -33,3 +33,23 @@ test "every preview fits beside a line of any length" {
 
   expect not player.press("\x1b1{"龍".repeat(12)}").contains("…")
 }
+
+test "the preview warns of a chest that doesn't exist, and of an amount that none could hold" {
+  var player = Player.with_seed_3()
+  (line, warning) = each(
+    ("16", "There's no such chest."),
+    ("1=0", "No chest could hold that."),
+    ("1=9991", "No chest could hold that."),
+  )
+
+  expect player.press(line).contains(" > {line}_   {warning}")
+}
+
+test "the preview of restoring a right chest is shorter beside a longer line" {
+  var player = Player.with_seed_3()
+  expect player.press("1\r1=270\r1=    ")
+    .contains(" > 1=    _   The list has chest 1 right. Enter would restore the clerk's entry.")
+  expect player.press(" ")
+    .contains(" > 1=     _   The list has chest 1 right. Enter would undo that.")
+  expect player.press("\r").contains("540 is 270!")
+}

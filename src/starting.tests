@@ -1,5 +1,5 @@
 // Which book a start plays in, and when it can't have one.
-import server/scenarios { main_host, read_file_bytes, start_command }
+import server/scenarios { main_host, read_file_bytes, run_command, start_command }
 import ./machine { expect_exit, kill, press, start }
 import ./main
 
@@ -57,5 +57,16 @@ test "of three games that begin a book at once, just one plays" with scenarios {
     ended = games.filter(game => game.exit_code() is not none)
     expect ended.size == 2
     for game in ended { expect_exit(game, 1, "is in use") }
+  })
+}
+
+test "--help lists the options, and makes nothing in the home folder" with scenarios {
+  scenarios.run(main.main, autostart: false, settings: ["HOME=/here"], () => {
+    changes = main_host().edit_disk(disk => disk.changes_tried)
+    help = run_command("--help", has_terminal: each(false, true))
+    expect help.exit_code == 0
+    expect ["--book FILE", "--case N", "--seed N"].all(option => help.stdout.contains(option))
+    expect main_host().edit_disk(disk => disk.changes_tried) == changes
+    expect read_file_bytes(".dragons-miscount") is none
   })
 }
