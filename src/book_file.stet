@@ -14,8 +14,10 @@ const signature = "The Dragon's Miscount\n"
 // The spare is kept out of the disk blocks that the record is written to.
 const block_size = 4096
 
-// A book may be of any size, but no move adds anything like this much to it.
-const max_growth = 1 << 19
+// Keeps a book that something else has added a great deal to from passing as a cut-off save, which
+// would have those additions dropped. A save makes room for just one move, and none needs this
+// much.
+const max_room_for_move = 1 << 19
 
 fn record_of(contents: [u8]) -> List<u8> {
   var record = copy signature.bytes
@@ -43,22 +45,33 @@ fn latest_record(file: io.File) -> List<u8>? {
   has_halves = size % (2 * block_size) == 0
   if has_halves and record_at(file, size / 2) is some(spare) { return spare }
   record = try record_at(file, 0)
-  awaits_spare = has_halves and size / 2 - record.size <= max_growth
+  awaits_spare = has_halves and size / 2 - record.size <= max_room_for_move
   if record.size == size or awaits_spare { record } else { none }
 }
 
-// No other game can open the book until this is dropped.
+// No other game can open the book until this is dropped. A game has one book open at a time.
 pub type BookFile { path: Path, file: io.File }
+
+// All that the open book held when this game last read or saved it. This isn't a field of BookFile,
+// because the screen saves from a task, and a task can change shared state only through a port.
+shared port LastRecord = Record { get, set }
+default LastRecord = Record {}
+
+type Record { bytes: List<u8> = [] }
+
+fn Record.get(self) -> List<u8> { @bytes }
+
+fn Record.set(edit self, take bytes: List<u8>) { @bytes = bytes }
 
 // Something has this name, though it may not be a book.
 pub fn exists(path: Path) -> Bool {
   io.exists(path) catch e { fail Trouble.unreadable(e) }
 }
 
-// Makes a book with these contents. Returns false, and does nothing, if its name is taken.
-pub fn create(path: Path, contents: [u8]) -> Bool {
+// Makes a book. Returns false, and does nothing, if its name is taken.
+pub fn create(path: Path, make_contents: fn() -> List<u8>) -> Bool {
   if exists(path) { return false }
-  io.save_new(path, record_of(contents)) catch e {
+  io.save_new(path, record_of(make_contents())) catch e {
     if e.reason is :exists { return false }
     fail Trouble.unmade(e)
   }
@@ -66,7 +79,23 @@ pub fn create(path: Path, contents: [u8]) -> Bool {
   true
 }
 
-pub fn BookFile.open(path: Path) -> BookFile {
+// Opens a book for play, and returns the game that `decode` finds in its contents. If it finds
+// none, the book is damaged, and is left as it is.
+pub fn open<T: Owned>(path: Path, decode: fn([u8]) -> T?) -> (BookFile, T) {
+  book = BookFile.lock(path)
+  (record, game) = book.read(decode)
+  book.finish_cut_off_save(record) catch e { fail Trouble.unsaved(e) }
+  LastRecord.set(record)
+  (book, game)
+}
+
+// Reads a book as `open` does, but changes nothing. The game may be from a save that isn't
+// finished, so it mustn't be shown to the player.
+pub fn peek<T: Owned>(path: Path, decode: fn([u8]) -> T?) -> T {
+  BookFile.lock(path).read(decode).1
+}
+
+fn BookFile.lock(path: Path) -> BookFile {
   file = io.open_to_write(path, create: false) catch e {
     is_read_only = e.reason is :denied | :read_only and can_be_read(path)
     fail if is_read_only { Trouble.unsaved(e) } else { Trouble.unreadable(e) }
@@ -87,36 +116,34 @@ fn can_be_read(path: Path) -> Bool {
   true
 }
 
-fn BookFile.read_record(self) -> List<u8> {
-  record = latest_record(@file) catch e { fail Trouble.unreadable(e) }
-  record else fail Trouble.damaged
+// Returns the latest record, and what `decode` makes of its contents.
+fn BookFile.read<T: Owned>(self, decode: fn([u8]) -> T?) -> (List<u8>, T) {
+  latest = latest_record(@file) catch e { fail Trouble.unreadable(e) }
+  record = latest else fail Trouble.damaged
+  game = decode(record[header_size..]) else fail Trouble.damaged
+  (record, game)
 }
 
-pub fn BookFile.read(self) -> List<u8> { @read_record()[header_size..] }
-
-// Finishes or drops a save that was stopped partway. Call this before showing what was read, since
-// until then damage to the spare would bring back the older record.
-pub fn BookFile.settle(self) {
-  record = @read_record()
-  {
-    if record.size < @file.size() { @put_in_front(record) }
-  } catch e {
-    fail Trouble.unsaved(e)
-  }
+// Leaves the file with just the record that was read. Until then, damage to the spare would bring
+// back the older record, and so give back a move that the player had seen.
+fn BookFile.finish_cut_off_save(self, record: [u8]) {
+  if record.size < @file.size() { @put_in_front(record) }
 }
 
-// Fails, and writes nothing, unless the book is settled and still has the `previous` contents. Once
-// this returns, the new contents survive a kill or a power cut.
-pub fn BookFile.save(self, previous: [u8], contents: [u8]) {
+// Fails, and writes nothing, unless the book is just as this game left it. Once this returns, the
+// new contents survive a kill or a power cut.
+pub fn BookFile.save(self, contents: [u8]) {
   record = record_of(contents)
   {
     @fail_if_moved()
-    @fail_if_changed(record_of(previous))
+    @fail_if_changed()
     @add_spare(record)
     @put_in_front(record)
   } catch io.Error(e) {
     fail Trouble.unsaved(e)
   }
+
+  LastRecord.set(record)
 }
 
 // Writes to a file that has lost its name would succeed, but no later game would find them.
@@ -126,7 +153,8 @@ fn BookFile.fail_if_moved(self) {
 }
 
 // The lock doesn't stop other programs, and a file's times don't tell whether its bytes changed.
-fn BookFile.fail_if_changed(self, record: [u8]) {
+fn BookFile.fail_if_changed(self) {
+  record = LastRecord.get()
   if @file.size() != record.size or @file.read_exact(0, record.size) != record {
     fail @file.error(:changed)
   }

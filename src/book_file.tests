@@ -17,12 +17,19 @@ fn contents_of_size(size: Size) -> List<u8> {
   rng.bytes(size)
 }
 
-fn new_book(contents: [u8]) -> BookFile {
-  expect create("book", contents)
-  BookFile.open("book")
+fn as_they_are(contents: [u8]) -> List<u8>? { copy contents }
+
+fn open_book(path: Path = "book") -> BookFile {
+  (book, _) = open(path, as_they_are)
+  book
 }
 
-fn read_again() -> List<u8> { BookFile.open("book").read() }
+fn new_book(contents: [u8]) -> BookFile {
+  expect create("book", () => copy contents)
+  open_book()
+}
+
+fn read_again() -> List<u8> { peek("book", as_they_are) }
 
 test "a book gives back what was saved last, whatever its size" {
   book = new_book("first")
@@ -35,16 +42,16 @@ test "a book gives back what was saved last, whatever its size" {
     megabyte,
     100,
   ] {
-    book.save(book.read(), contents_of_size(size))
-    expect book.read() == contents_of_size(size) and Fs.files.keys() == ["book"]
+    book.save(contents_of_size(size))
+    expect book.read(as_they_are).1 == contents_of_size(size) and Fs.files.keys() == ["book"]
   }
 }
 
 test "a book isn't made twice, and is in use until it's closed" {
   book = new_book("first")
-  expect not create("book", "second")
-  book.save("first", "third")
-  expect BookFile.open("./book") fails :in_use
+  expect not create("book", () => panic("a book that exists needs no contents"))
+  book.save("third")
+  expect open_book("./book") fails :in_use
   _ = take book
   expect read_again() == "third".bytes
 }
@@ -52,12 +59,11 @@ test "a book isn't made twice, and is in use until it's closed" {
 fn expect_damaged(stored: List<u8>) {
   Fs.files["book"] = stored
   expect read_again() fails :damaged
-  expect BookFile.open("book").settle() fails :damaged
-  expect BookFile.open("book").save(contents_of_size(40), "new") fails :unsaved(io.Error {
-    reason: :changed,
-    ..,
-  })
+  expect open_book() fails :damaged
 
+  // A game that had the book open before the damage doesn't save over it.
+  LastRecord.set(record_of(contents_of_size(40)))
+  expect BookFile.lock("book").save("new") fails :unsaved(io.Error { reason: :changed, .. })
   expect io.read("book") == stored
 }
 
@@ -78,30 +84,22 @@ test "a book that's cut short, added to or changed in any byte is damaged, and i
 test "a save on a full disk leaves the file as it was" {
   book = new_book("first")
   Fs.free_bytes = each(0, 100, 6000, 9000)
-  expect book.save("first", contents_of_size(5000)) fails :unsaved(io.Error { reason: :full, .. })
+  expect book.save(contents_of_size(5000)) fails :unsaved(io.Error { reason: :full, .. })
   expect io.read("book") == record_of("first")
 }
 
 test "a save fails if the book has been removed or replaced" {
   book = new_book("first")
   io.remove("book")
-  expect book.save("first", "second") fails :unsaved(io.Error { reason: :missing, .. })
+  expect book.save("second") fails :unsaved(io.Error { reason: :missing, .. })
   io.save("book", "other")
-  expect book.save("first", "second") fails :unsaved(io.Error { reason: :changed, .. })
+  expect book.save("second") fails :unsaved(io.Error { reason: :changed, .. })
   expect io.read("book") == "other".bytes
 }
 
 // Opens the book as a game does, and returns whether a save succeeded.
 fn try_to_save(contents: [u8]) -> Bool {
-  {
-    book = BookFile.open("book")
-    previous = book.read()
-    book.settle()
-    book.save(previous, contents)
-  } catch _ {
-    return false
-  }
-
+  open_book().save(contents) catch _ { return false }
   true
 }
 

@@ -33,29 +33,27 @@ const time_to_stop = 5s
 
 data Sitting {
   app: App,
-  // What this game last read from its book or saved there. Encoding `app` wouldn't always give
-  // that, since an older release may have written it.
-  stored: List<u8> = [],
   // The failed save that ended the game, if any.
   trouble: Trouble? = none,
 }
+
+fn encode_game(app: App) -> List<u8> { bytes.encode(app.saved()) }
+
+fn decode_game(contents: [u8]) -> App? { App.restore(try bytes.try_decode<SavedGame>(contents)) }
 
 // Runs the view once, and saves whatever that changed. Nothing is painted until this has returned,
 // so a move that can't be saved is taken back unseen.
 fn show_and_save(edit sitting: Sitting, book: BookFile) {
   before = sitting.app
   view.show(edit sitting.app, is_kept: true)
-  after = bytes.encode(sitting.app.saved())
-  if after == bytes.encode(before.saved()) { return }
+  after = encode_game(sitting.app)
+  if after == encode_game(before) { return }
 
   // A signal lets the save finish.
-  as_cleanup(() => book.save(sitting.stored, after)) catch trouble {
-    sitting = Sitting { ..sitting, app: before, trouble }
+  as_cleanup(() => book.save(after)) catch trouble {
+    sitting = Sitting { app: before, trouble }
     ui.quit()
-    return
   }
-
-  sitting.stored = after
 }
 
 // Takes over the terminal, runs the view until it ends, and then puts the terminal back.
@@ -64,11 +62,11 @@ fn run_on_screen(edit sitting: Sitting, book: BookFile?) -> ui.Ending {
     ui.run(
       edit sitting,
       ui.Options { uses_mouse: false, uses_alt: false },
-      (edit draft, edit provider) => with ui.View = edit provider {
+      (edit current, edit provider) => with ui.View = edit provider {
         if book is some(file) {
-          show_and_save(edit draft, file)
+          show_and_save(edit current, file)
         } else {
-          view.show(edit draft.app, is_kept: false)
+          view.show(edit current.app, is_kept: false)
         }
       },
     )
@@ -84,7 +82,8 @@ fn has_terminal() -> Bool {
 }
 
 // Returns the exit code. Practice has no book.
-fn play(take sitting: Sitting, book: BookFile?) -> u8 {
+fn play(take app: App, book: BookFile?) -> u8 {
+  var sitting = Sitting { app }
   ending = run_on_screen(edit sitting, book) catch e {
     return io.report(1, "miscount: can't use the terminal: {e}")
   }
@@ -97,24 +96,29 @@ fn play(take sitting: Sitting, book: BookFile?) -> u8 {
 }
 
 fn play_book(path: Path, options: Options) -> u8 {
-  if not has_terminal() and not book_file.exists(path) {
+  is_new = book_file.create(path, () => encode_game(new_game(options)))
+  if options.asks_for_new_game() and not is_new { return refuse_new_game(path) }
+  (book, app) = book_file.open(path, decode_game)
+  play(app, take book)
+}
+
+// No book is made or changed, but the trouble with one that exists is reported first.
+fn refuse_without_terminal(path: Path, options: Options) -> u8 {
+  if not book_file.exists(path) {
     return io.report(1, "miscount: can't use the terminal: {terminal.NoTerminal {}}")
   }
 
-  is_new = book_file.create(path, bytes.encode(new_game(options).saved()))
-  if options.asks_for_new_game() and not is_new {
-    return io.report(
-      2,
-      "miscount: the book {path} exists already, and --case and --seed only set up a new one",
-    )
-  }
+  if options.asks_for_new_game() { return refuse_new_game(path) }
 
-  book = BookFile.open(path)
-  stored = book.read()
-  saved = bytes.try_decode<SavedGame>(stored) else fail Trouble.damaged
-  app = App.restore(saved) else fail Trouble.damaged
-  if has_terminal() { book.settle() }
-  play(Sitting { app, stored }, take book)
+  // This fails before it shows anything, with the terminal's own reason.
+  play(book_file.peek(path, decode_game), none)
+}
+
+fn refuse_new_game(path: Path) -> u8 {
+  io.report(
+    2,
+    "miscount: the book {path} exists already, and --case and --seed only set up a new one",
+  )
 }
 
 fn new_game(options: Options) -> App {
@@ -137,9 +141,7 @@ fn complaint(trouble: Trouble) -> LogLine {
 
 pub fn main() -> u8 {
   options = cli.read<Options>("miscount") catch e { return cli.report(e) }
-  if options.book is none and options.asks_for_new_game() {
-    return play(Sitting { app: new_game(options) }, none)
-  }
+  if options.book is none and options.asks_for_new_game() { return play(new_game(options), none) }
 
   path = options.book?.path()
     else home_book()
@@ -148,7 +150,9 @@ pub fn main() -> u8 {
       "miscount: there's no home folder for the book, so name a file with --book",
     )
 
-  play_book(path, options) catch trouble {
+  {
+    if has_terminal() { play_book(path, options) } else { refuse_without_terminal(path, options) }
+  } catch trouble {
     io.report(1, "miscount: the book {path} {complaint(trouble)}")
   }
 }
