@@ -53,21 +53,27 @@ fn read_number(digits: Str) -> Int? {
   if digits.size <= max_digits { digits.parse_digits(10) } else { none }
 }
 
-// The chest that has been named so far, if there is such a chest.
-pub fn Draft.chest_index(self, chest_count: Size) -> Size? {
-  number = try read_number(@parts().0)
+// What follows the chest's number. It's blank if there's an = with nothing after it.
+type Amount = absent | blank | given(Int)
+
+fn read_amount(digits: Str?) -> Amount? {
+  match digits {
+    none => :absent
+    some("") => :blank
+    some(typed) => :given(try read_number(typed))
+  }
+}
+
+fn chest_numbered(number: Int, chest_count: Size) -> Size? {
   if 1 <= number <= chest_count { number - 1 } else { none }
 }
 
-fn Draft.is_readable(self) -> Bool {
-  (chest, coins) = @parts()
-  amount = coins else ""
-  not @has_overflowed
-    and read_number(chest) is not none
-    and (amount.is_empty() or read_number(amount) is not none)
+// The chest that has been named so far, if there is such a chest. The rest of the line isn't read.
+pub fn Draft.chest_index(self, chest_count: Size) -> Size? {
+  chest_numbered(try read_number(@parts().0), chest_count)
 }
 
-// What Enter would do, or none if nothing has been typed.
+// What the line asks for, or none if nothing has been typed.
 pub fn Draft.command(self, chest_count: Size) -> Command? {
   // A recount is spent only on a line that's the chest's number and nothing else.
   claim if result is some(:recount(chest)) { @text.parse_digits(10) == chest + 1 }
@@ -76,10 +82,15 @@ pub fn Draft.command(self, chest_count: Size) -> Command? {
   claim if @has_overflowed { result is none | some(:unreadable) }
 
   if @is_empty() { return none }
-  if not @is_readable() { return :unreadable }
-  chest = @chest_index(chest_count) else return :no_such_chest
-  digits = @parts().1 else return :recount(chest)
-  if digits.is_empty() { return :restore(chest) }
-  number = read_number(digits) else panic("the line is readable")
-  if Coins.of(number) is some(coins) { :correct(chest, coins) } else { :impossible_amount(chest) }
+  if @has_overflowed { return :unreadable }
+  (chest_part, amount_part) = @parts()
+  number = read_number(chest_part) else return :unreadable
+  amount = read_amount(amount_part) else return :unreadable
+  chest = chest_numbered(number, chest_count) else return :no_such_chest
+  match amount {
+    :absent => :recount(chest)
+    :blank => :restore(chest)
+    :given(given) if Coins.of(given) is some(coins) => :correct(chest, coins)
+    :given(_) => :impossible_amount(chest)
+  }
 }
