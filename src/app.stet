@@ -9,8 +9,8 @@ import ./casebook {
 import ./deal { deal }
 import ./draft { Command, Draft }
 import ./inquiry {
-  Correction, Inquiry, SavedInquiry, can_be_settled, has_exposed_mistake, has_one_explanation,
-  is_list_right, is_undecided, list_after_recount, may_list,
+  Correction, Finding, Inquiry, SavedInquiry, can_be_settled, has_exposed_mistake,
+  has_one_explanation, is_list_right, is_undecided, list_after_recount, may_list,
 }
 import ./levels { Level, levels }
 import ./slips { Coins }
@@ -86,19 +86,14 @@ pub fn App.has_list_waiting(self, number: CaseNumber) -> Bool {
   @waiting.has(number) or (number == @case_number and @inquiry.stage is :open)
 }
 
-// The line as it's read, before anything that's known of its chest is taken into account.
-fn App.typed(self) -> Command? { @draft.command(@inquiry.list.size) }
+pub fn App.typed(self) -> Command? { @draft.command(@inquiry.list.size) }
 
-// What Enter would do.
-pub fn App.command(self) -> Command? {
-  command = try @typed()
+// The recount that rules out this command's amount, if there is one. Enter then refuses the line.
+pub fn App.finding_against(self, command: Command) -> Finding? {
   match command {
-    :correct(chest, coins)
-      if @inquiry.known_contents(chest) is some(held) and @inquiry.rules_out(chest, coins) =>
-        :ruled_out(chest, held)
-    :impossible_amount(chest) if @inquiry.known_contents(chest) is some(held) =>
-      :ruled_out(chest, held)
-    else => command
+    :correct(chest, coins) if @inquiry.rules_out(chest, coins) => @inquiry.finding(chest)
+    :impossible_amount(chest) => @inquiry.finding(chest)
+    else => none
   }
 }
 
@@ -137,8 +132,13 @@ pub fn App.enter(edit self) {
     identical(self, App { ..old self, draft: Draft.new(), remark: @remark })
   }
 
-  command = @command() else return
+  command = @typed() else return
   @draft = Draft.new()
+  if @finding_against(command) is some(finding) {
+    @remark = speech.ruled_out(finding)
+    return
+  }
+
   match command {
     :recount(chest) => {
       outcome = @inquiry.recount(chest)
@@ -149,7 +149,6 @@ pub fn App.enter(edit self) {
     :unreadable => @remark = speech.unreadable
     :no_such_chest => @remark = speech.no_such_chest(@inquiry.list.size)
     :impossible_amount(_) => @remark = speech.impossible_amount
-    :ruled_out(chest, held) => @remark = speech.ruled_out(chest, held)
   }
 }
 

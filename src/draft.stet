@@ -13,7 +13,8 @@ pub type Draft {
   has_overflowed: Bool = false,
 }
 
-// Chests are counted from 0 here, and from 1 on the screen.
+// What a line says, before anything that's known of its chest is taken into account. Chests are
+// counted from 0 here, and from 1 on the screen.
 pub type Command =
   | recount(Size)
   | correct(Size, Coins)
@@ -21,8 +22,6 @@ pub type Command =
   | unreadable
   | no_such_chest
   | impossible_amount(Size)
-  // An amount that a recount has ruled out. Only `App.command` knows of those.
-  | ruled_out(chest: Size, held: Coins)
 
 pub fn Draft.new() -> Draft { Draft {} }
 

@@ -18,6 +18,9 @@ pub type Recount =
   | already_counted(Coins)
   | out_of_patience
 
+// What a recount found in a chest.
+pub data Finding { chest: Size, coins: Coins }
+
 // A change that the player made to a chest, which had this amount just before.
 pub data Correction { chest: Size, before: Coins }
 
@@ -212,6 +215,10 @@ pub fn Inquiry.known_contents(self, chest: Size) -> Coins? {
   claim result == if @recounted.has(chest) { @mystery.truth.get(chest) } else { none }
 
   if @recounted.has(chest) { @mystery.truth[chest] } else { none }
+}
+
+pub fn Inquiry.finding(self, chest: Size) -> Finding? {
+  Finding { chest, coins: try @known_contents(chest) }
 }
 
 // A recounted chest takes only its true contents, or the clerk's entry.

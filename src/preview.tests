@@ -1,4 +1,3 @@
-// What the screen says that Enter will do with the typed line.
 import ./detective { number_near }
 import ./player { Player }
 

@@ -1,6 +1,6 @@
 // What the dragon says.
 import ./hints { Hint, reminder }
-import ./inquiry { Inquiry, Recount, TakenBack }
+import ./inquiry { Finding, Inquiry, Recount, TakenBack }
 import ./ledger { Ledger }
 import ./levels { Level }
 import ./slips { Coins }
@@ -95,8 +95,8 @@ pub fn no_such_chest(chest_count: Size) -> Text {
   "My chests are numbered from 1 to {chest_count}. I would know if I had another."
 }
 
-pub fn ruled_out(chest: Size, held: Coins) -> Text {
-  "I counted chest {chest + 1} myself, and it holds {held}. I won't write that down."
+pub fn ruled_out(finding: Finding) -> Text {
+  "I counted chest {finding.chest + 1} myself, and it holds {finding.coins}. I won't write that down."
 }
 
 pub fn guessed(in_doubt: [Size]) -> Text {

@@ -10,6 +10,7 @@ import ./dragon
 import ./guide
 import ./levels { levels }
 import ./palette { bad, faint, good, pencil, run, strong }
+import ./preview { preview }
 
 const screen_width = 80
 const screen_height = 24
@@ -179,28 +180,4 @@ fn prompt(edit app: App) {
   // Some terminals send Ctrl-H for Backspace, or Ctrl-J for the keypad's Enter.
   if ui.is_pressed(:backspace) or ui.is_pressed(:char('h'), mods: :ctrl) { app.draft.backspace() }
   if ui.is_pressed(:enter) or ui.is_pressed(:char('j'), mods: :ctrl) { app.enter() }
-}
-
-fn preview(app: App) -> Text {
-  command = app.command() else return "7 Enter recounts chest 7.  7=145 Enter corrects it to 145."
-  match command {
-    :restore(chest) if app.inquiry.is_confirmed(chest) and app.inquiry.is_corrected(chest) => {
-      // The full wording would be cut off beside a longer line.
-      effect = if app.draft.text.size <= 6 { "restore the clerk's entry" } else { "undo that" }
-      "The list has chest {chest + 1} right. Enter would {effect}."
-    }
-    :recount(chest) | :restore(chest) if app.inquiry.is_confirmed(chest) =>
-      "Chest {chest + 1} holds {app.inquiry.list[chest]}, and the list has it right."
-    :recount(chest) if app.inquiry.known_contents(chest) is some(coins) =>
-      "Chest {chest + 1} holds {coins}. Type = and a value to correct it."
-    :recount(chest) if app.inquiry.recounts_left() == 0 =>
-      "No recounts are left. Type = and a value to correct chest {chest + 1}."
-    :recount(chest) => "Enter recounts chest {chest + 1}, or type = and its true value."
-    :correct(chest, coins) => "Enter corrects chest {chest + 1} to {coins}."
-    :restore(chest) => "Type its true value. Enter alone restores chest {chest + 1}."
-    :unreadable => "That can't be read, and will be refused."
-    :no_such_chest => "There's no such chest."
-    :impossible_amount(_) => "No chest could hold that."
-    :ruled_out(chest, held) => "Chest {chest + 1} holds {held}, so he'll refuse this amount."
-  }
 }
