@@ -133,9 +133,7 @@ pub fn Inquiry.explanations(self) -> List<Hoard> {
   claim every hoard: Hoard { result.has(hoard) == still_explains(self, hoard) }
   claim result.has(@mystery.truth) and result == standing(self)
 
-  @mystery.explanations.filter(
-    hoard => @recounted.all(chest => hoard.get(chest) == @mystery.truth.get(chest))
-  )
+  @mystery.explanations_after(@recounted)
 }
 
 // More than one explanation still fits, so it would take luck to win now.

@@ -91,6 +91,11 @@ pub fn Mystery.new(chests: List<Chest>, plans: [RoomPlan], recounts: Size) -> My
   Mystery { chests, truth, ledger, explanations, recounts }
 }
 
+// The explanations that are left once these chests have been recounted.
+pub fn Mystery.explanations_after(self, recounted: [Size]) -> List<Hoard> {
+  @explanations.filter(hoard => recounted.all(chest => hoard.get(chest) == @truth.get(chest)))
+}
+
 pub fn Mystery.plans(self) -> List<RoomPlan> {
   @ledger.rooms.map(room => RoomPlan {
     name: room.name,

@@ -39,26 +39,34 @@ pub fn Inquiry.restore(level: Level, saved: SavedInquiry) -> Inquiry? {
 
 fn resume(take mystery: Mystery, saved: SavedInquiry) -> Inquiry? {
   SavedInquiry { list, corrections, recounted, dismissed, hints, stage, .. } = saved
-  truth = mystery.truth
-  entries = mystery.ledger.entries
-  standing_hoards = mystery.explanations.filter(
-    hoard => recounted.all(chest => hoard.get(chest) == truth.get(chest))
-  )
+  if list.size != mystery.truth.size { return none }
+  if not corrections.all(made => made.chest < list.size) { return none }
+  if not are_recounts_allowed(mystery, recounted) { return none }
+  if not agrees_with_recounts(mystery, list, recounted) { return none }
+  if not are_dismissals_sound(mystery, dismissed, recounted) { return none }
+  if stage is :won and list != mystery.truth { return none }
+  Inquiry { mystery, list, corrections, recounted, dismissed, hints, stage }
+}
 
-  keeps_the_rules = list.size == truth.size
-    and corrections.all(made => made.chest < list.size)
-    and recounted.size <= mystery.recounts
-    and recounted.all(chest => chest < list.size and recounted.count(other => other == chest) == 1)
-    and recounted.all(
-      chest => list.get(chest) == truth.get(chest) or list.get(chest) == entries.get(chest)
-    )
-    and dismissed.all(chest => standing_hoards.all(hoard => hoard.get(chest) == entries.get(chest)))
-    and (stage is not :won or list == truth)
-  if keeps_the_rules {
-    Inquiry { mystery, list, corrections, recounted, dismissed, hints, stage }
-  } else {
-    none
-  }
+// There are no more than the level allows, and each is of a different chest that exists.
+fn are_recounts_allowed(mystery: Mystery, recounted: [Size]) -> Bool {
+  recounted.size <= mystery.recounts and recounted.all(chest => {
+    chest < mystery.truth.size and recounted.count(other => other == chest) == 1
+  })
+}
+
+// The list has no correction that a recount has disproved.
+fn agrees_with_recounts(mystery: Mystery, list: Hoard, recounted: [Size]) -> Bool {
+  recounted.all(chest => {
+    list.get(chest) == mystery.truth.get(chest)
+      or list.get(chest) == mystery.ledger.entries.get(chest)
+  })
+}
+
+// No chest that was dismissed could still explain the difference.
+fn are_dismissals_sound(mystery: Mystery, dismissed: [Size], recounted: [Size]) -> Bool {
+  hoards = mystery.explanations_after(recounted)
+  dismissed.all(chest => hoards.all(hoard => hoard.get(chest) == mystery.ledger.entries.get(chest)))
 }
 
 // Those checks turn down no moves that can be played, and saving loses none of them.
