@@ -279,16 +279,22 @@ pub fn App.present(edit self) {
   }
 
   stars = @case_stars()
-  @inquiry.present()
-  if @inquiry.stage is :won { @book.record_win(@case_number, stars) }
-  if @inquiry.stage is :lost { @book.record_loss(@case_number) }
-  @remark = match @inquiry.stage {
-    :open => speech.turned_away(@inquiry)
-    :won if @inquiry.takes_luck() => speech.guessed(@inquiry.undecided_chests())
-    :won if @is_finished() => speech.last_case_won
-    :won => speech.appeased
-    :lost => speech.deceived
+  match @inquiry.present() {
+    :turned_away(objection) => @remark = speech.turned_away(objection)
+    :won => {
+      @book.record_win(@case_number, stars)
+      @remark = @words_for_win()
+    }
+    :lost => {
+      @book.record_loss(@case_number)
+      @remark = speech.deceived
+    }
   }
+}
+
+fn App.words_for_win(self) -> Text {
+  if @inquiry.takes_luck() { return speech.guessed(@inquiry.undecided_chests()) }
+  if @is_finished() { speech.last_case_won } else { speech.appeased }
 }
 
 pub fn App.give_up(edit self) {

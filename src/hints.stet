@@ -48,27 +48,13 @@ pub spec fn is_warranted(inquiry: Inquiry, hint: Hint) -> Bool {
   }
 }
 
-// Names the lowest chest that a recount has exposed, if there's one that isn't put right.
-pub fn reminder(inquiry: Inquiry) -> Hint? {
-  claim (result is not none) == has_exposed_mistake(inquiry)
-  claim if result is some(hint) { hint is :reminder(_, _) and is_warranted(inquiry, hint) }
-
-  for chest in 0..inquiry.list.size {
-    if inquiry.known_contents(chest) is some(coins) and inquiry.list[chest] != coins {
-      return :reminder(chest, coins)
-    }
-  }
-
-  none
-}
-
 // A reminder comes before all else. Hints then undo the corrections that can't be right, thin out
 // the rooms that don't balance, guide the recounts, and at last name the mistakes.
 pub fn next_hint(inquiry: Inquiry) -> Hint {
   claim is_warranted(inquiry, result)
   claim (result is :reminder(_, _)) == has_exposed_mistake(inquiry)
 
-  if reminder(inquiry) is some(hint) { return hint }
+  if inquiry.exposed_mistake() is some(found) { return :reminder(found.chest, found.coins) }
 
   chest_count = inquiry.list.size
   hoards = inquiry.explanations()

@@ -88,7 +88,10 @@ fn obey_hints(edit inquiry: Inquiry) {
         inquiry.correct(chest, coins)
       }
       :gamble(_, _) | :restore(_) => panic("the hints led astray")
-      :present => return inquiry.present()
+      :present => {
+        expect inquiry.present() == :won
+        return
+      }
     }
   }
 }

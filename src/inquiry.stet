@@ -3,7 +3,7 @@
 part inquiry_terms, saved_inquiry
 
 import ./deal { restore_deal }
-import ./hints { Hint, chests_in_doubt, is_warranted, next_hint, reminder }
+import ./hints { Hint, chests_in_doubt, is_warranted, next_hint }
 import ./ledger { Hoard, Ledger, Room, explains, held_in, scorched_gap_is_in_the_burnt_rooms }
 import ./levels { Level }
 import ./mystery { Chest, Mystery, RoomPlan, only_its_own_slip_fits, planted_effect, slips_add_up }
@@ -22,6 +22,11 @@ pub type Recount =
 
 // What a recount found in a chest.
 pub data Finding { chest: Size, coins: Coins }
+
+// Why the dragon won't look at a list.
+pub type Objection = unbalanced | exposed(Finding)
+
+pub type Verdict = won | lost | turned_away(Objection)
 
 // A change that the player made to a chest, which had this amount just before.
 pub data Correction { chest: Size, before: Coins }
@@ -284,18 +289,42 @@ pub fn Inquiry.is_balanced(self) -> Bool {
   ledger.gap(@list) == 0 and ledger.rooms.all(room => room.gap(@list) is none | some(0))
 }
 
-// Shows the list to the dragon. He won't look at one that doesn't balance, or that a recount has
-// disproved, and the case stays open. Otherwise there's no second try, or guessing would take the
-// place of recounts.
-pub fn Inquiry.present(edit self) {
+// The lowest chest that a recount has shown the list to have wrong, if there is one.
+pub fn Inquiry.exposed_mistake(self) -> Finding? {
+  claim (result is not none) == has_exposed_mistake(self)
+  claim if result is some(found) {
+    is_exposed(self, found.chest)
+      and @known_contents(found.chest) == found.coins
+      and every earlier in 0..found.chest { not is_exposed(self, earlier) }
+  }
+
+  for chest in 0..@list.size {
+    if @finding(chest) is some(found) and @list[chest] != found.coins { return found }
+  }
+
+  none
+}
+
+// The dragon won't look at a list that doesn't balance, or that a recount has disproved.
+pub fn Inquiry.objection(self) -> Objection? {
+  claim (result is not none) == (not @is_balanced() or has_exposed_mistake(self))
+
+  if not @is_balanced() { return :unbalanced }
+  :exposed(try @exposed_mistake())
+}
+
+// Shows the list to the dragon. If he objects to it, the case stays open. Otherwise there's no
+// second try, or guessing would take the place of recounts.
+pub fn Inquiry.present(edit self) -> Verdict {
   require @stage is :open
   claim (@stage is :won) == (old @list == old @mystery.truth)
   claim (@stage is :open) == (not (old self).is_balanced() or has_exposed_mistake(old self))
   claim identical(self, Inquiry { ..old self, stage: @stage })
+  claim (result is :won) == (@stage is :won) and (result is :lost) == (@stage is :lost)
 
-  if @is_balanced() and reminder(self) is none {
-    @stage = if @list == @mystery.truth { :won } else { :lost }
-  }
+  if @objection() is some(objection) { return :turned_away(objection) }
+  @stage = if @list == @mystery.truth { :won } else { :lost }
+  if @stage is :won { :won } else { :lost }
 }
 
 pub fn Inquiry.give_up(edit self) {

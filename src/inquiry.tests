@@ -13,22 +13,22 @@ test "the right correction wins" {
   var inquiry = Inquiry.new(three_suspects())
   inquiry.correct(1, 270)
   expect inquiry.solution() is none
-  inquiry.present()
+  expect inquiry.present() == :won
   expect inquiry.stage is :won and inquiry.solution() is not none
 }
 
 test "a list that balances but is wrong loses" {
   var inquiry = Inquiry.new(three_suspects())
   inquiry.correct(0, 145)
-  inquiry.present()
+  expect inquiry.present() == :lost
   expect inquiry.stage is :lost
 }
 
 test "a list that doesn't balance, overall or in a room, leaves the case open" {
   var inquiry = Inquiry.new(three_suspects())
-  inquiry.present()
+  expect inquiry.present() == :turned_away(:unbalanced)
   expect inquiry.stage is :open
   inquiry.correct(4, 250)
-  inquiry.present()
+  expect inquiry.present() == :turned_away(:unbalanced)
   expect inquiry.ledger().gap(inquiry.list) == 0 and inquiry.stage is :open
 }

@@ -1,6 +1,6 @@
 // What the dragon says.
-import ./hints { Hint, reminder }
-import ./inquiry { Finding, Inquiry, Recount, TakenBack }
+import ./hints { Hint }
+import ./inquiry { Finding, Inquiry, Objection, Recount, TakenBack }
 import ./ledger { Ledger }
 import ./levels { Level }
 import ./slips { Coins }
@@ -57,15 +57,23 @@ pub fn after_taking_back(inquiry: Inquiry, outcome: TakenBack?) -> Text {
 }
 
 fn balance(inquiry: Inquiry) -> Text {
-  if not inquiry.is_balanced() { return "The sums don't all agree yet." }
-  if reminder(inquiry) is some(given) { return "It all balances now, but {hint(given)}" }
-  "It all balances now, but is it true? Press s to show me. You get one try."
+  match inquiry.objection() {
+    some(:unbalanced) => "The sums don't all agree yet."
+    some(:exposed(found)) => "It all balances now, but {reminder(found.chest, found.coins)}"
+    none => "It all balances now, but is it true? Press s to show me. You get one try."
+  }
 }
 
-// Why he won't look at this list.
-pub fn turned_away(inquiry: Inquiry) -> Text {
-  if inquiry.is_balanced() and reminder(inquiry) is some(given) { return hint(given) }
-  "Don't wave that at me, it doesn't even add up. Every gap has to be 0 before I'll look."
+pub fn turned_away(objection: Objection) -> Text {
+  match objection {
+    :unbalanced =>
+      "Don't wave that at me, it doesn't even add up. Every gap has to be 0 before I'll look."
+    :exposed(found) => reminder(found.chest, found.coins)
+  }
+}
+
+fn reminder(chest: Size, coins: Coins) -> Text {
+  "I've told you already: chest {chest + 1} holds {coins}. Type {chest + 1}={coins} to put it right."
 }
 
 // Names chests as in "#1, #2 and #4".
@@ -77,7 +85,7 @@ fn listed(chests: [Size]) -> Text {
 
 pub fn hint(given: Hint) -> Text {
   match given {
-    :reminder(chest, coins) => "I've told you already: chest {chest + 1} holds {coins}. Type {chest + 1}={coins} to put it right."
+    :reminder(chest, coins) => reminder(chest, coins)
     :dismiss(room, chests) => "Forget {listed(chests)} in the {room}. However you explain my counts, the clerk got that much right."
     :recount(chest) => "If I were you, and smaller, I'd ask about chest {chest + 1}. Whatever it holds, you'll have recounts enough."
     :gamble(in_doubt, wrong) => {
