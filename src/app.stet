@@ -91,7 +91,7 @@ pub fn App.typed(self) -> Command? { @draft.command(@inquiry.list.size) }
 // The recount that rules out this command's amount, if there is one. Enter then refuses the line.
 pub fn App.finding_against(self, command: Command) -> Finding? {
   match command {
-    :correct(chest, coins) if @inquiry.rules_out(chest, coins) => @inquiry.finding(chest)
+    :correct(chest, coins) if not @inquiry.allows(chest, coins) => @inquiry.finding(chest)
     :impossible_amount(chest) => @inquiry.finding(chest)
     else => none
   }

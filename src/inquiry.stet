@@ -128,9 +128,12 @@ pub fn Inquiry.finding(self, chest: Size) -> Finding? {
   Finding { chest, coins: try @known_contents(chest) }
 }
 
-// A recounted chest takes only its true contents, or the clerk's entry.
-pub fn Inquiry.rules_out(self, chest: Size, coins: Coins) -> Bool {
-  @known_contents(chest) is some(held) and coins != held and coins != @mystery.ledger.entries[chest]
+// No recount stands against listing this amount for this chest.
+pub fn Inquiry.allows(self, chest: Size, coins: Coins) -> Bool {
+  claim result == may_list(self, chest, coins)
+
+  held = @known_contents(chest) else return true
+  coins == held or coins == @mystery.ledger.entries[chest]
 }
 
 // The hoards that fit all that the player has been told.
@@ -271,7 +274,7 @@ pub fn Inquiry.take_back(edit self) -> TakenBack? {
   claim result?.chest == (old @corrections).last()?.chest
 
   Correction { chest, before } = try @corrections.pop()
-  is_disproved = @rules_out(chest, before)
+  is_disproved = not @allows(chest, before)
   @list[chest] = if is_disproved { @mystery.ledger.entries[chest] } else { before }
   TakenBack { chest, struck_out: if is_disproved { before } else { none } }
 }
