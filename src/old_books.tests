@@ -2,7 +2,7 @@
 import codec
 import server/scenarios { HostProcess, write_file }
 import ./detective { read_scene }
-import ./machine { press, start }
+import ./machine { press, start, stored_book }
 import ./main
 import ./player { Player }
 
@@ -68,4 +68,26 @@ test "an invitation that an older book kept as his last words can't lose the cas
   saved.current.remark = invitation
   player = Player.from_saved(saved)
   expect player.hear("s").contains("Type 1=270 ") and player.app.inquiry.stage is :open
+}
+
+// From --case 4 --seed 7, after 1=5 and a hint. It has burnt rooms, and the hint to restore a
+// chest.
+const book_with_burnt_rooms = """
+  VGhlIERyYWdvbidzIE1pc2NvdW50Cp0BAABMrFbjhaINrEv3WL9icuhkH76CWBBg/llZH6Wc48MKd+ogH4y3ugzedqzBH3fA
+  jBO+X+pdgnIm89wEpwM4FArS5OkAAAAAAAAAAAAAAAAAAAAAAAAAAAAEgrUA3hCIdxLrSXpU/GV5a3Z8bpwq3cCXF7QDUB0k
+  Qqy3GakD4BmpAxnCAeAZwgEZpwHgGacBGGzgGGwZrgPgGa4DGMHADKYYixnAA+AZwAMYvuAYvhmNAuAZjQIZVQHgGVUBGILg
+  GIIZCQPgGQkDGXMB4BlzARlEAuAZRAIYIMAoYBlAARhS4BhSGWgB4BloARgZ4BgZGSYC4BkmAhgi4Bgi6RQFAMIBpwFsAK4D
+  wQDAA74AjQJVAYIACQNzAUQCIABSAGgBGQAmAiIAQKQEJB/fMPp6wJAFSkdyZWF0IEhhbGwBAApETmVzdAEFD0hPbGQgTWlu
+  ZQAKFEZHcm90dG8AD2HBAnsAQKECe8ce1xmpAwBYM0NoZXN0IDEgd2FzIHJpZ2h0IGFzIGl0IHdhcy4gVHlwZSAxPSB0byBy
+  ZXN0b3JlIGl0LmA=
+  """
+
+test "a book from since there was a u opens, and the same moves still save the same bytes"
+    with scenarios {
+  scenarios.run(main.main, autostart: false, () => {
+    seen = press(start("--book A --case 4 --seed 7"), "1=5\rh")
+    game = start_from(book_with_burnt_rooms)
+    expect press(game, "") == seen and stored_book() == stored_book("A")
+    expect press(game, "u").contains("Chest 1 is back to 937")
+  })
 }
