@@ -102,7 +102,7 @@ pub fn App.enter(edit self) {
   claim identical(@book, old @book)
 
   // The list changes only at the chest that was typed: by a correction that no recount rules out,
-  // by its undoing, or by a recount that disproves it.
+  // by restoring the clerk's entry, or by a recount that disproves it.
   claim @inquiry.list == match (old self).typed() {
     some(:recount(chest)) => list_after_recount(old @inquiry, chest)
     some(:correct(chest, coins)) if may_list(old @inquiry, chest, coins) =>
@@ -194,7 +194,7 @@ pub fn App.take_back(edit self) {
 
 // Straight after a correction, taking it back leaves the case just as it was. Only the prover uses
 // this.
-pub fn is_correction_undone(take app: App) -> ProofOnly<Bool> {
+pub fn is_correction_taken_back(take app: App) -> ProofOnly<Bool> {
   require app.typed() is some(:correct(_, _) | :restore(_))
   claim result
 

@@ -18,7 +18,8 @@ test "a book that's copied over the one in play ends the game, and keeps its sta
   })
 }
 
-test "making a backup or touching the book stops nothing, but restoring it does" with scenarios {
+test "making a backup or touching the book stops nothing, but putting one back does"
+    with scenarios {
   scenarios.run(main.main, autostart: false, () => {
     game = start("--book B --seed 3")
     _ = press(game, "2=100\r")
@@ -45,7 +46,7 @@ type Meddling =
   | append(List<u8>)
   | pad_like_a_save
   | add_spare
-  | restore_backup
+  | put_back_backup
 
 fn meddled_with(stored: [u8], meddling: Meddling, backup: [u8]) -> List<u8> {
   var changed = copy stored
@@ -60,7 +61,7 @@ fn meddled_with(stored: [u8], meddling: Meddling, backup: [u8]) -> List<u8> {
       changed.grow_to(block_size, 0)
       changed = changed + changed
     }
-    :restore_backup => changed = backup
+    :put_back_backup => changed = backup
   }
 
   changed

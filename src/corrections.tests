@@ -2,7 +2,7 @@
 import ./detective { read_scene }
 import ./player { Player }
 
-test "a correction changes the sums, and can be taken back" {
+test "a correction changes the sums, and 7= restores the clerk's entry" {
   var player = Player(1)
   chest = player.number_of(540)
   screen = player.press("{chest}{each("=", " ")}270\r")
@@ -31,13 +31,13 @@ test "a recount that disproves both the clerk and the player leaves the true val
   expect player.press("1=270\rs").contains("The list is right. ★★★")
 }
 
-test "a confirmed correction stays, and can be undone but not changed" {
+test "a confirmed correction stays, and its chest can be restored but not changed" {
   var player = Player.with_seed_3()
   expect player.press("1=270\r1\r").contains("540 → 270 ✓")
   refused = read_scene(player.press("1=5\r"))
   expect refused.mark(1) == "→ 270 ✓" and refused.sums[0] == "1698"
-  undone = read_scene(player.press(each("1=540\r", "1=\r")))
-  expect undone.mark(1) == "is 270!" and undone.sums[0] == "1968"
+  restored = read_scene(player.press(each("1=540\r", "1=\r")))
+  expect restored.mark(1) == "is 270!" and restored.sums[0] == "1968"
 }
 
 test "any other amount for a recounted chest is refused at no cost, as the preview warns" {

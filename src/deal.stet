@@ -180,7 +180,7 @@ fn has_shape_of(level: Level, chests: [Chest], plans: [RoomPlan]) -> Bool {
 }
 
 // Rebuilds a case that was saved. It's trusted no more than a proposal is.
-pub fn restore_deal(level: Level, chests: List<Chest>, plans: [RoomPlan]) -> Mystery? {
+pub fn load_deal(level: Level, chests: List<Chest>, plans: [RoomPlan]) -> Mystery? {
   claim if result is some(mystery) {
     mystery.chests == chests and mystery.plans() == plans and mystery.recounts == level.recounts
   }

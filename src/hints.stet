@@ -48,8 +48,8 @@ pub spec fn is_warranted(inquiry: Inquiry, hint: Hint) -> Bool {
   }
 }
 
-// A reminder comes before all else. Hints then undo the corrections that can't be right, thin out
-// the rooms that don't balance, guide the recounts, and at last name the mistakes.
+// A reminder comes before all else. Hints then restore the chests that were right as they were,
+// thin out the rooms that don't balance, guide the recounts, and at last name the mistakes.
 pub fn next_hint(inquiry: Inquiry) -> Hint {
   claim is_warranted(inquiry, result)
   claim (result is :reminder(_, _)) == has_exposed_mistake(inquiry)

@@ -2,7 +2,7 @@
 // to this module, so the screen can show only what the player has earned.
 part inquiry_terms, saved_inquiry
 
-import ./deal { restore_deal }
+import ./deal { load_deal }
 import ./hints { Hint, chests_in_doubt, is_warranted, next_hint }
 import ./ledger { Hoard, Ledger, Room, explains, held_in, scorched_gap_is_in_the_burnt_rooms }
 import ./levels { Level }

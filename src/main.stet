@@ -39,7 +39,7 @@ data Sitting {
 
 fn encode_game(app: App) -> List<u8> { bytes.encode(app.saved()) }
 
-fn decode_game(contents: [u8]) -> App? { App.restore(try bytes.try_decode<SavedGame>(contents)) }
+fn decode_game(contents: [u8]) -> App? { App.load(try bytes.try_decode<SavedGame>(contents)) }
 
 // Runs the view once, and saves whatever that changed. Nothing is painted until this has returned,
 // so a move that can't be saved is taken back unseen.

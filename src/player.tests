@@ -27,7 +27,7 @@ pub fn Player.with_seed_3() -> Player { Player(1, seed: 3) }
 
 // Goes on with a saved game, as a new start of the program would.
 pub fn Player.from_saved(saved: SavedGame) -> Player {
-  app = App.restore(saved) else panic("the saved game is refused")
+  app = App.load(saved) else panic("the saved game is refused")
   Player { app, session: ui.Session.new(smallest_window) }
 }
 

@@ -42,7 +42,7 @@ pub fn App.saved(self) -> SavedGame {
 }
 
 // Returns none if the game, or any case in it, breaks a rule.
-pub fn App.restore(saved: SavedGame) -> App? {
+pub fn App.load(saved: SavedGame) -> App? {
   claim if result is some(app) { is_saved_as(app, saved) }
 
   SavedGame { rng, book, case_number, current, .. } = saved
@@ -54,7 +54,7 @@ pub fn App.restore(saved: SavedGame) -> App? {
         and source.remark == left.remark
     }
 
-    left = try Inquiry.restore(levels[number - 1], kept.inquiry)
+    left = try Inquiry.load(levels[number - 1], kept.inquiry)
     if number == case_number or left.stage is not :open or not book.is_unlocked(number) {
       return none
     }
@@ -62,7 +62,7 @@ pub fn App.restore(saved: SavedGame) -> App? {
     waiting[number] = Waiting { inquiry: left, remark: kept.remark }
   }
 
-  inquiry = try Inquiry.restore(levels[case_number - 1], current.inquiry)
+  inquiry = try Inquiry.load(levels[case_number - 1], current.inquiry)
   if not book.is_unlocked(case_number) or not counts_verdict(book.score(case_number), inquiry) {
     return none
   }

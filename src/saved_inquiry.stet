@@ -29,15 +29,15 @@ pub fn Inquiry.saved(self) -> SavedInquiry {
 }
 
 // Returns none if the case isn't one of this level's, or breaks any of the rules.
-pub fn Inquiry.restore(level: Level, saved: SavedInquiry) -> Inquiry? {
+pub fn Inquiry.load(level: Level, saved: SavedInquiry) -> Inquiry? {
   claim if result is some(inquiry) {
     inquiry.saved() == saved and inquiry.recounts_left() + saved.recounted.size == level.recounts
   }
 
-  resume(try restore_deal(level, saved.chests, saved.plans), saved)
+  load_moves(try load_deal(level, saved.chests, saved.plans), saved)
 }
 
-fn resume(take mystery: Mystery, saved: SavedInquiry) -> Inquiry? {
+fn load_moves(take mystery: Mystery, saved: SavedInquiry) -> Inquiry? {
   SavedInquiry { list, corrections, recounted, dismissed, hints, stage, .. } = saved
   if list.size != mystery.truth.size { return none }
   if not corrections.all(made => made.chest < list.size) { return none }
@@ -70,6 +70,6 @@ fn are_dismissals_sound(mystery: Mystery, dismissed: [Size], recounted: [Size]) 
 }
 
 // Those checks turn down no moves that can be played, and saving loses none of them.
-pub proof fn every_move_is_resumed(inquiry: Inquiry) {
-  claim resume(inquiry.mystery, inquiry.saved()) is some(resumed) and identical(resumed, inquiry)
+pub proof fn every_move_is_loaded(inquiry: Inquiry) {
+  claim load_moves(inquiry.mystery, inquiry.saved()) is some(loaded) and identical(loaded, inquiry)
 }

@@ -73,10 +73,10 @@ fn main() {
   _ = Exec.signal(first.child, :kill, false)
   if first.exit_code() is not none { panic("it wasn't killed") }
 
-  var resumed = Game.start()
-  for kept in ["cleared", "Chest 1 holds", "1 recount left"] { resumed.wait_for(kept) }
-  resumed.press("u", "Chest 2 is back to")
-  resumed.press("gy", "The dragon smolders.")
-  resumed.type_keys("qy")
-  if resumed.exit_code() != 0 { panic("it didn't end cleanly") }
+  var restarted = Game.start()
+  for kept in ["cleared", "Chest 1 holds", "1 recount left"] { restarted.wait_for(kept) }
+  restarted.press("u", "Chest 2 is back to")
+  restarted.press("gy", "The dragon smolders.")
+  restarted.type_keys("qy")
+  if restarted.exit_code() != 0 { panic("it didn't end cleanly") }
 }

@@ -7,22 +7,21 @@ import ./mystery { Chest }
 import ./player { Player }
 import ./samples { honest }
 
-// Checks that a case with one recount and one hint is restored, but not after this change.
+// Checks that a case with one recount and one hint is loaded, but not after this change.
 fn is_case_refused(forge: fn(edit SavedInquiry)) -> Bool {
   var player = Player.with_seed_3()
   _ = player.press("2\rh")
   var saved = player.app.inquiry.saved()
-  expect Inquiry.restore(levels[0], saved) == player.app.inquiry
+  expect Inquiry.load(levels[0], saved) == player.app.inquiry
   forge(edit saved)
-  Inquiry.restore(levels[0], saved) is none
+  Inquiry.load(levels[0], saved) is none
 }
 
-test "every deal is restored at its own level, and at no other" (seed: Int) {
+test "every deal is loaded at its own level, and at no other" (seed: Int) {
   for number in 1..=7 {
     dealt = App.new(seed, number).inquiry
     for at, level in levels {
-      expect Inquiry.restore(level, dealt.saved())
-        == if at + 1 == number { some(dealt) } else { none }
+      expect Inquiry.load(level, dealt.saved()) == if at + 1 == number { some(dealt) } else { none }
     }
   }
 }
@@ -69,16 +68,16 @@ test "a case is refused if it has too many suspects for its recounts, or only on
   })
 }
 
-// Checks that a game with a lucky win of case 1, and case 2 waiting, is restored, but not after
+// Checks that a game with a lucky win of case 1, and case 2 waiting, is loaded, but not after
 // this change.
 fn is_game_refused(forge: fn(edit SavedGame)) -> Bool {
   var player = Player(2)
   _ = player.press("b1")
   _ = player.press("{player.answer()}s")
   var saved = player.app.saved()
-  expect App.restore(saved) is not none
+  expect App.load(saved) is not none
   forge(edit saved)
-  App.restore(saved) is none
+  App.load(saved) is none
 }
 
 test "a game is refused if its book leaves out a verdict, or gives luck three stars" {
