@@ -31,17 +31,17 @@ pub type App {
   pub readonly inquiry: Inquiry,
   // What the dragon said last.
   pub readonly remark: Text,
-  pub readonly book: Casebook,
+  pub readonly casebook: Casebook,
   // The open cases that the player has left.
   waiting: Map<CaseNumber, Waiting> = Map(),
   pub draft: Draft = Draft.new(),
   pub question: Question? = none,
   pub page: Page = :case,
 }
-  claim @book.is_unlocked(@case_number)
-  claim if @inquiry.stage is :won { @book.score(@case_number).wins > 0 }
+  claim @casebook.is_unlocked(@case_number)
+  claim if @inquiry.stage is :won { @casebook.score(@case_number).wins > 0 }
   claim every number, left in @waiting { number != @case_number and left.inquiry.stage is :open }
-  claim every method { keeps_scores(old @book, @book) }
+  claim every method { keeps_scores(old @casebook, @casebook) }
 
   // Whatever is done meanwhile, a case that was left stays as it stood until it's played again.
   claim every method {
@@ -70,14 +70,14 @@ pub spec fn has_fresh_case(app: App) -> Bool {
 
 pub fn App.new(seed: Int, case_number: CaseNumber) -> App {
   claim result.case_number == case_number
-    and result.book.total_stars() == 0
+    and result.casebook.total_stars() == 0
     and has_fresh_case(result)
 
   var rng = random.new(seed)
   level = levels[case_number - 1]
   inquiry = Inquiry.new(deal(level, edit rng))
   remark = speech.opening(level, inquiry.ledger())
-  App { rng, case_number, inquiry, remark, book: Casebook.new(case_number) }
+  App { rng, case_number, inquiry, remark, casebook: Casebook.new(case_number) }
 }
 
 pub fn App.level(self) -> read Level { levels[@case_number - 1] }
@@ -99,7 +99,7 @@ pub fn App.finding_against(self, command: Command) -> Finding? {
 
 // Carries out the line that has been typed.
 pub fn App.enter(edit self) {
-  claim identical(@book, old @book)
+  claim identical(@casebook, old @casebook)
 
   // The list changes only at the chest that was typed: by a correction that no recount rules out,
   // by restoring the clerk's entry, or by a recount that disproves it.
@@ -208,7 +208,7 @@ pub fn is_correction_taken_back(take app: App) -> ProofOnly<Bool> {
 pub fn App.take_hint(edit self) {
   claim @inquiry.list == old @inquiry.list and @inquiry.recounted == old @inquiry.recounted
   claim @inquiry.corrections == old @inquiry.corrections
-  claim @draft == old @draft and identical(@book, old @book)
+  claim @draft == old @draft and identical(@casebook, old @casebook)
 
   // Being reminded of what a recount found never costs a star, or marks anything on the board.
   claim if has_exposed_mistake(old @inquiry) {
@@ -261,16 +261,16 @@ pub fn App.present(edit self) {
   // Guessing, however often, never takes a case's best above one star.
   claim every chest: Size {
     if is_undecided(old @inquiry, chest) {
-      @book.score(@case_number).best <= max((old @book).score(@case_number).best, 1)
+      @casebook.score(@case_number).best <= max((old @casebook).score(@case_number).best, 1)
     }
   }
 
   // Each verdict counts once, and for its own case.
   claim @case_number == old @case_number
   claim match @inquiry.stage {
-    :open => @book.scores == old @book.scores
-    :won => adds_win(old @book, @book, @case_number, (old self).case_stars())
-    :lost => adds_loss(old @book, @book, @case_number)
+    :open => @casebook.scores == old @casebook.scores
+    :won => adds_win(old @casebook, @casebook, @case_number, (old self).case_stars())
+    :lost => adds_loss(old @casebook, @casebook, @case_number)
   }
 
   if not @draft.is_empty() {
@@ -282,11 +282,11 @@ pub fn App.present(edit self) {
   match @inquiry.present() {
     :turned_away(objection) => @remark = speech.turned_away(objection)
     :won => {
-      @book.record_win(@case_number, stars)
+      @casebook.record_win(@case_number, stars)
       @remark = @words_for_win()
     }
     :lost => {
-      @book.record_loss(@case_number)
+      @casebook.record_loss(@case_number)
       @remark = speech.deceived
     }
   }
@@ -298,11 +298,11 @@ fn App.words_for_win(self) -> Text {
 }
 
 pub fn App.give_up(edit self) {
-  claim @inquiry.stage is :lost and adds_loss(old @book, @book, old @case_number)
+  claim @inquiry.stage is :lost and adds_loss(old @casebook, @casebook, old @case_number)
 
   @draft = Draft.new()
   @inquiry.give_up()
-  @book.record_loss(@case_number)
+  @casebook.record_loss(@case_number)
   @remark = speech.abandoned
 }
 
@@ -310,14 +310,14 @@ pub fn App.is_finished(self) -> Bool { @inquiry.stage is :won and @case_number =
 
 // Brings back this case's waiting list, or deals a new one if it has none.
 pub fn App.go_to(edit self, number: CaseNumber) {
-  claim identical(@book, old @book)
-  claim if @book.is_unlocked(number) {
+  claim identical(@casebook, old @casebook)
+  claim if @casebook.is_unlocked(number) {
     has_gone_to(old self, self, number)
   } else {
     identical(self, App { ..old self, page: :book(number) })
   }
 
-  if not @book.is_unlocked(number) {
+  if not @casebook.is_unlocked(number) {
     @page = :book(number)
     return
   }
@@ -360,7 +360,7 @@ spec fn keeps_open_case(was: App, now: App) -> Bool {
 // A case that was lost is dealt again, with new numbers. Once the last is won, the book opens.
 pub fn App.next_case(edit self) {
   require @inquiry.stage is not :open
-  claim identical(@book, old @book)
+  claim identical(@casebook, old @casebook)
   claim if old @inquiry.stage is :lost {
     @case_number == old @case_number and has_fresh_case(self)
   } else if old @case_number < 7 {

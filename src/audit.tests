@@ -493,7 +493,7 @@ test "the first and third hints each cost a star" {
   auditor.settle()
   for mistake in 0..auditor.truth.size { auditor.make(:mend(u8(mistake))) }
   expect auditor.show_list()
-    and auditor.player.app.book.total_stars() == [3, 2, 2, 1, 1, 1][hint_count]
+    and auditor.player.app.casebook.total_stars() == [3, 2, 2, 1, 1, 1][hint_count]
 }
 
 test "hearing a hint again is free" {
@@ -501,7 +501,7 @@ test "hearing a hint again is free" {
   for _ in 0..5 { _ = auditor.take_hint() }
   auditor.settle()
   auditor.make(:mend(0))
-  expect auditor.show_list() and auditor.player.app.book.total_stars() == 2
+  expect auditor.show_list() and auditor.player.app.casebook.total_stars() == 2
 }
 
 test "the lens shows all that an entry could stand for, and nothing else" {

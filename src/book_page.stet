@@ -15,13 +15,13 @@ fn counts(wins: Str, losses: Str) -> Text {
 }
 
 fn status(app: App, number: CaseNumber) -> Str {
-  if not app.book.is_unlocked(number) { return "locked" }
+  if not app.casebook.is_unlocked(number) { return "locked" }
   if app.has_list_waiting(number) { "list waiting" } else { "" }
 }
 
 fn case_line(app: App, number: CaseNumber) {
-  score = app.book.score(number)
-  style = if app.book.is_unlocked(number) { plain } else { faint }
+  score = app.casebook.score(number)
+  style = if app.casebook.is_unlocked(number) { plain } else { faint }
   pointer = if number == app.case_number { ">" } else { " " }
   ui.styled_text(
     [

@@ -1,4 +1,5 @@
-// What the book remembers of each of the seven cases.
+// The scores and locks of the seven cases. In the code, a "casebook" is just those, and a "book" is
+// the file that keeps a whole game.
 import bytes { Bytes }
 import ./levels { levels }
 

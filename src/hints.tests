@@ -112,7 +112,7 @@ test "a hint marks the chests that it dismisses, and costs a star" {
   expect screen.contains("Forget #") and screen.count("cleared") == 2
   expect not screen.contains("540 cleared") and not screen.contains("300 cleared")
   expect player.press("{player.sure_answer()}s").contains("★★☆")
-    and player.app.book.total_stars() == 2
+    and player.app.casebook.total_stars() == 2
 }
 
 test "h only repeats what a recount found until it's put right, and that's free" {

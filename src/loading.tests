@@ -80,19 +80,19 @@ fn is_game_refused(forge: fn(edit SavedGame)) -> Bool {
   App.load(saved) is none
 }
 
-test "a game is refused if its book leaves out a verdict, or gives luck three stars" {
-  expect is_game_refused((edit saved) => saved.book = Casebook.new(2))
+test "a game is refused if its casebook leaves out a verdict, or gives luck three stars" {
+  expect is_game_refused((edit saved) => saved.casebook = Casebook.new(2))
   expect is_game_refused((edit saved) => saved.current.inquiry.stage = :lost)
   expect is_game_refused((edit saved) => {
-    saved.book = Casebook.new(2)
-    saved.book.record_win(1, 3)
+    saved.casebook = Casebook.new(2)
+    saved.casebook.record_win(1, 3)
   })
 }
 
 test "a game is refused if a case in it is locked, there twice, or waiting though it's over" {
   expect is_game_refused((edit saved) => saved = SavedGame {
     ..App.new(1, 3).saved(),
-    book: saved.book,
+    casebook: saved.casebook,
   })
 
   expect is_game_refused((edit saved) => saved.waiting[3] = App.new(1, 3).saved().current)

@@ -6,18 +6,21 @@ pub data SavedCase { inquiry: SavedInquiry, remark: Text }
 // The typed line, any question and the open page are left out.
 pub data SavedGame {
   rng: Rng,
-  book: Casebook,
+  casebook: Casebook,
   case_number: CaseNumber,
   current: SavedCase,
   waiting: Map<CaseNumber, SavedCase>,
 }
 
-pub SavedGame is Bytes { is_saved = true }
+pub SavedGame is Bytes {
+  is_saved = true
+  casebook as "book"  // Books that exist already have this name for it.
+}
 
 // This is all of the game that's kept, just as it stands.
 spec fn is_saved_as(app: App, saved: SavedGame) -> Bool {
   identical(saved.rng, app.rng)
-    and identical(saved.book, app.book)
+    and identical(saved.casebook, app.casebook)
     and saved.case_number == app.case_number
     and saved.current.inquiry == app.inquiry.saved()
     and saved.current.remark == app.remark
@@ -38,14 +41,14 @@ pub fn App.saved(self) -> SavedGame {
   }
 
   current = SavedCase { inquiry: @inquiry.saved(), remark: @remark }
-  SavedGame { rng: @rng, book: @book, case_number: @case_number, current, waiting }
+  SavedGame { rng: @rng, casebook: @casebook, case_number: @case_number, current, waiting }
 }
 
 // Returns none if the game, or any case in it, breaks a rule.
 pub fn App.load(saved: SavedGame) -> App? {
   claim if result is some(app) { is_saved_as(app, saved) }
 
-  SavedGame { rng, book, case_number, current, .. } = saved
+  SavedGame { rng, casebook, case_number, current, .. } = saved
   var waiting = Map<CaseNumber, Waiting>()
   for number, kept in saved.waiting {
     invariant every done, left in waiting {
@@ -55,7 +58,7 @@ pub fn App.load(saved: SavedGame) -> App? {
     }
 
     left = try Inquiry.load(levels[number - 1], kept.inquiry)
-    if number == case_number or left.stage is not :open or not book.is_unlocked(number) {
+    if number == case_number or left.stage is not :open or not casebook.is_unlocked(number) {
       return none
     }
 
@@ -63,11 +66,12 @@ pub fn App.load(saved: SavedGame) -> App? {
   }
 
   inquiry = try Inquiry.load(levels[case_number - 1], current.inquiry)
-  if not book.is_unlocked(case_number) or not counts_verdict(book.score(case_number), inquiry) {
+  if not casebook.is_unlocked(case_number)
+      or not counts_verdict(casebook.score(case_number), inquiry) {
     return none
   }
 
-  App { rng, case_number, inquiry, remark: current.remark, book, waiting }
+  App { rng, case_number, inquiry, remark: current.remark, casebook, waiting }
 }
 
 // The score could have come from this case's verdict, and any earlier ones.

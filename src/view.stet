@@ -119,7 +119,7 @@ fn closed_case(edit app: App) {
   is_won = app.inquiry.stage is :won
   if is_won {
     ending = if app.is_finished() {
-      "  You finish with {app.book.total_stars().with_noun("star", "stars")}."
+      "  You finish with {app.casebook.total_stars().with_noun("star", "stars")}."
     } else {
       ""
     }
@@ -164,7 +164,7 @@ fn title_bar(app: App) {
   ui.row(padding: (1, 0), style: Style { color: :yellow, bold: true, reverse: true }, () => {
     ui.label("THE DRAGON'S MISCOUNT   Case {app.case_number} of {levels.size}: {app.level().title}")
     ui.spacer()
-    ui.label("★ {app.book.total_stars()}")
+    ui.label("★ {app.casebook.total_stars()}")
   })
 }
 
