@@ -10,7 +10,7 @@ import ./deal { deal }
 import ./draft { Command, Draft }
 import ./inquiry {
   Correction, Finding, Inquiry, SavedInquiry, can_be_settled, has_exposed_mistake,
-  has_one_explanation, is_list_right, is_undecided, list_after_recount, may_list,
+  has_one_explanation, is_list_right, is_still_in_doubt, list_after_recount, may_list,
 }
 import ./levels { Level, levels }
 import ./slips { Coins }
@@ -260,7 +260,7 @@ pub fn App.present(edit self) {
 
   // Guessing, however often, never takes a case's best above one star.
   claim every chest: Size {
-    if is_undecided(old @inquiry, chest) {
+    if is_still_in_doubt(old @inquiry, chest) {
       @casebook.score(@case_number).best <= max((old @casebook).score(@case_number).best, 1)
     }
   }
@@ -293,7 +293,7 @@ pub fn App.present(edit self) {
 }
 
 fn App.words_for_win(self) -> Text {
-  if @inquiry.takes_luck() { return speech.guessed(@inquiry.undecided_chests()) }
+  if @inquiry.takes_luck() { return speech.guessed(@inquiry.chests_in_doubt()) }
   if @is_finished() { speech.last_case_won } else { speech.appeased }
 }
 

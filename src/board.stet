@@ -106,7 +106,7 @@ fn totals_line(inquiry: Inquiry) {
   if ledger.rooms.any(room => room.tally is none) {
     runs.push(run("   Burnt rooms: ", Style { color: :magenta, bold: true }))
     runs.push(run("gap ", plain))
-    runs.append(gap_runs(ledger.scorched_gap(inquiry.list)))
+    runs.append(gap_runs(ledger.burnt_gap(inquiry.list)))
   }
 
   ui.styled_text(runs, wraps: false)

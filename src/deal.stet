@@ -112,8 +112,8 @@ fn propose(level: Level, edit rng: Rng) -> Mystery? {
   for room in order {
     first = chests.size
     chests.extend(rooms[room])
-    is_scorched = level.scorched_rooms.has(room)
-    plans.push(RoomPlan { name: names[room], first, end: chests.size, is_scorched })
+    is_burnt = level.burnt_rooms.has(room)
+    plans.push(RoomPlan { name: names[room], first, end: chests.size, is_burnt })
   }
 
   if not has_plain_entries(chests) { return none }
@@ -171,7 +171,7 @@ fn has_shape_of(level: Level, chests: [Chest], plans: [RoomPlan]) -> Bool {
   chests.size == level.room_count * level.room_size
     and chests.count(chest => chest.slip is not none) == level.plots.size
     and plans.size == level.room_count
-    and plans.count(plan => plan.is_scorched) == level.scorched_rooms.size
+    and plans.count(plan => plan.is_burnt) == level.burnt_rooms.size
     and every at, plan in plans {
       room_names.has(plan.name)
         and plan.first == at * level.room_size

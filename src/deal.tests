@@ -17,7 +17,7 @@ test "every level deals a case of its own shape" {
       expect room.first == at * level.room_size and room.end == room.first + level.room_size
     }
 
-    expect ledger.rooms.count(room => room.tally is none) == level.scorched_rooms.size
+    expect ledger.rooms.count(room => room.tally is none) == level.burnt_rooms.size
     expect ledger.mistake_count == level.plots.size and mystery.recounts == level.recounts
     expect ledger.gap(ledger.as_listed()) != 0
   }
@@ -51,8 +51,8 @@ test "entries have two or three digits, and no two are equal" (seed: Int) {
 fn beside_two_suspects(first_room: List<Chest>) -> Mystery {
   chests = first_room + [Chest { coins: 270, entry: 540, slip: :doubled }, honest(415)]
   plans = [
-    RoomPlan { name: "Cave", first: 0, end: first_room.size, is_scorched: false },
-    RoomPlan { name: "Crypt", first: first_room.size, end: chests.size, is_scorched: false },
+    RoomPlan { name: "Cave", first: 0, end: first_room.size, is_burnt: false },
+    RoomPlan { name: "Crypt", first: first_room.size, end: chests.size, is_burnt: false },
   ]
 
   Mystery.new(chests, plans, chests.size) else panic("there's a recount for each chest")
@@ -71,6 +71,6 @@ test "a case is turned down if two of its mistakes cancel, or all of them do" {
 
 test "a case is turned down if it has only one explanation" {
   chests: List<Chest> = [Chest { coins: 270, entry: 540, slip: :doubled }, honest(86)]
-  plans = [RoomPlan { name: "Cave", first: 0, end: 2, is_scorched: false }]
+  plans = [RoomPlan { name: "Cave", first: 0, end: 2, is_burnt: false }]
   expect not is_worth_playing(Mystery.new(chests, plans, 1) else panic("it's settled already"))
 }

@@ -2,7 +2,7 @@
 // worked out.
 import ./inquiry {
   Inquiry, can_be_settled, could_be_wrong, has_exposed_mistake, has_one_explanation, is_exposed,
-  is_surely_wrong, is_undecided, is_wise_recount, still_explains,
+  is_surely_wrong, is_still_in_doubt, is_wise_recount, still_explains,
 }
 import ./ledger { Hoard, Room }
 import ./slips { Coins, Slip }
@@ -30,9 +30,9 @@ pub spec fn is_warranted(inquiry: Inquiry, hint: Hint) -> Bool {
     :dismiss(_, chests) => every chest in chests {
       not could_be_wrong(inquiry, chest) and inquiry.list.get(chest) == entries.get(chest)
     }
-    :recount(chest) => is_undecided(inquiry, chest) and is_wise_recount(inquiry, chest)
+    :recount(chest) => is_still_in_doubt(inquiry, chest) and is_wise_recount(inquiry, chest)
     :gamble(in_doubt, wrong) => not can_be_settled(inquiry)
-      and (every chest: Size { in_doubt.has(chest) == is_undecided(inquiry, chest) })
+      and (every chest: Size { in_doubt.has(chest) == is_still_in_doubt(inquiry, chest) })
       and every chest: Size { wrong.has(chest) == is_surely_wrong(inquiry, chest) }
     :culprit(chest, slip) => has_one_explanation(inquiry)
       and chest < entries.size
@@ -65,8 +65,8 @@ pub fn next_hint(inquiry: Inquiry) -> Hint {
   }
 
   for room in inquiry.ledger().rooms {
-    gap = room.gap(inquiry.list) else inquiry.ledger().scorched_gap(inquiry.list)
-    chests = newly_cleared(inquiry, hoards, room)
+    gap = room.gap(inquiry.list) else inquiry.ledger().burnt_gap(inquiry.list)
+    chests = chests_to_dismiss(inquiry, hoards, room)
     if gap != 0 and not chests.is_empty() { return :dismiss(room.name, chests) }
   }
 
@@ -81,10 +81,12 @@ pub fn next_hint(inquiry: Inquiry) -> Hint {
 // The chests that the explanations disagree about.
 pub fn chests_in_doubt(inquiry: Inquiry, hoards: [Hoard]) -> List<Size> {
   proved require every hoard: Hoard { hoards.has(hoard) == still_explains(inquiry, hoard) }
-  claim every chest: Size { result.has(chest) == is_undecided(inquiry, chest) }
+  claim every chest: Size { result.has(chest) == is_still_in_doubt(inquiry, chest) }
 
   chests = List.filled_by(inquiry.list.size, chest => Size(chest))
-  prove every chest: Size { is_in_doubt(hoards, chest) == is_undecided(inquiry, chest) }
+  prove every chest: Size {
+    is_in_doubt(hoards, chest) == is_still_in_doubt(inquiry, chest)
+  }
 
   chests.filter(chest => is_in_doubt(hoards, chest))
 }
@@ -95,7 +97,10 @@ fn chests_surely_wrong(inquiry: Inquiry, hoards: [Hoard]) -> List<Size> {
   claim every chest: Size { result.has(chest) == is_surely_wrong(inquiry, chest) }
 
   chests = List.filled_by(inquiry.list.size, chest => Size(chest))
-  prove every chest: Size { is_in_doubt(hoards, chest) == is_undecided(inquiry, chest) }
+  prove every chest: Size {
+    is_in_doubt(hoards, chest) == is_still_in_doubt(inquiry, chest)
+  }
+
   prove every chest: Size {
     is_innocent(inquiry, hoards, chest) != could_be_wrong(inquiry, chest)
   }
@@ -109,7 +114,7 @@ fn is_innocent(inquiry: Inquiry, hoards: [Hoard], chest: Size) -> Bool {
 }
 
 // The innocent chests in this room that aren't yet marked as such.
-fn newly_cleared(inquiry: Inquiry, hoards: [Hoard], room: Room) -> List<Size> {
+fn chests_to_dismiss(inquiry: Inquiry, hoards: [Hoard], room: Room) -> List<Size> {
   claim every chest in result { is_innocent(inquiry, hoards, chest) }
 
   var chests = List<Size>()

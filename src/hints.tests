@@ -21,7 +21,7 @@ test "hints clear the bystanders, guide the recounts and then name the mistake" 
 // The Cave of `three_suspects`, with a second mistake that keeps its gap open.
 fn two_in_the_cave() -> Mystery {
   chests = three_suspects().chests[..4] + [Chest { coins: 19, entry: 38, slip: :doubled }]
-  plans = [RoomPlan { name: "Cave", first: 0, end: 5, is_scorched: false }]
+  plans = [RoomPlan { name: "Cave", first: 0, end: 5, is_burnt: false }]
   Mystery.new(chests, plans, 2) else panic("two recounts settle it")
 }
 
@@ -47,15 +47,15 @@ test "reminders go from the lowest chest up, come before any hint, and aren't co
 }
 
 test "burnt rooms are thinned out only while their shared gap is open" {
-  var inquiry = Inquiry.new(cave_and_crypt(3, is_scorched: true) else panic("three settle it"))
+  var inquiry = Inquiry.new(cave_and_crypt(3, is_burnt: true) else panic("three settle it"))
   expect inquiry.take_hint() == :dismiss("Cave", [3])
   expect inquiry.take_hint() == :dismiss("Crypt", [5])
 
   // Here the list is off, but the Cave's tally accounts for all of that.
   chests: List<Chest> = [honest(86), Chest { coins: 270, entry: 540, slip: :doubled }, honest(415)]
   plans = [
-    RoomPlan { name: "Crypt", first: 0, end: 1, is_scorched: true },
-    RoomPlan { name: "Cave", first: 1, end: 3, is_scorched: false },
+    RoomPlan { name: "Crypt", first: 0, end: 1, is_burnt: true },
+    RoomPlan { name: "Cave", first: 1, end: 3, is_burnt: false },
   ]
   var balanced = Inquiry.new(Mystery.new(chests, plans, 1) else panic("one settles it"))
   expect balanced.take_hint() == :recount(1)

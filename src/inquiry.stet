@@ -4,7 +4,7 @@ part inquiry_terms, saved_inquiry
 
 import ./deal { load_deal }
 import ./hints { Hint, chests_in_doubt, is_warranted, next_hint }
-import ./ledger { Hoard, Ledger, Room, explains, held_in, scorched_gap_is_in_the_burnt_rooms }
+import ./ledger { Hoard, Ledger, Room, explains, held_in, burnt_gap_is_the_error_in_those_rooms }
 import ./levels { Level }
 import ./mystery { Chest, Mystery, RoomPlan, only_its_own_slip_fits, planted_effect, slips_add_up }
 import ./slips { Coins }
@@ -93,12 +93,12 @@ pub fn Inquiry.new(take mystery: Mystery) -> Inquiry {
     }
   }
 
-  claim result.ledger().scorched_gap(result.list) == result.ledger().rooms.sum(room => {
+  claim result.ledger().burnt_gap(result.list) == result.ledger().rooms.sum(room => {
     if room.tally is none { planted_effect((old mystery).chests[room.first..room.end]) } else { 0 }
   })
 
   list = mystery.ledger.as_listed()
-  proof scorched_gap_is_in_the_burnt_rooms(mystery.ledger, list, mystery.truth)
+  proof burnt_gap_is_the_error_in_those_rooms(mystery.ledger, list, mystery.truth)
   prove every room in mystery.ledger.rooms {
     held_in(room, list) - held_in(room, mystery.truth)
       == planted_effect(mystery.chests[room.first..room.end])
@@ -152,8 +152,8 @@ pub fn Inquiry.takes_luck(self) -> Bool {
 }
 
 // The chests that the explanations still disagree about.
-pub fn Inquiry.undecided_chests(self) -> List<Size> {
-  claim every chest: Size { result.has(chest) == is_undecided(self, chest) }
+pub fn Inquiry.chests_in_doubt(self) -> List<Size> {
+  claim every chest: Size { result.has(chest) == is_still_in_doubt(self, chest) }
 
   chests_in_doubt(self, @explanations())
 }

@@ -15,7 +15,7 @@ pub spec fn could_be_wrong(inquiry: Inquiry, chest: Int) -> Bool {
 }
 
 // Two explanations that are still standing disagree about this chest.
-pub spec fn is_undecided(inquiry: Inquiry, chest: Int) -> Bool {
+pub spec fn is_still_in_doubt(inquiry: Inquiry, chest: Int) -> Bool {
   any one: Hoard {
     any other: Hoard {
       still_explains(inquiry, one)
@@ -27,7 +27,7 @@ pub spec fn is_undecided(inquiry: Inquiry, chest: Int) -> Bool {
 
 // Every explanation that's still standing has the same mistake in this chest.
 pub spec fn is_surely_wrong(inquiry: Inquiry, chest: Int) -> Bool {
-  could_be_wrong(inquiry, chest) and not is_undecided(inquiry, chest)
+  could_be_wrong(inquiry, chest) and not is_still_in_doubt(inquiry, chest)
 }
 
 // A recount has shown that the list has this chest wrong, and it hasn't been put right.
@@ -91,11 +91,11 @@ pub proof fn gaps_follow_the_corrections(inquiry: Inquiry) {
     }
   }
 
-  claim inquiry.ledger().scorched_gap(inquiry.list)
+  claim inquiry.ledger().burnt_gap(inquiry.list)
     == inquiry.ledger().rooms
       .sum(room => if room.tally is none { error_in(inquiry, room) } else { 0 })
 
-  scorched_gap_is_in_the_burnt_rooms(inquiry.ledger(), inquiry.list, inquiry.mystery.truth)
+  burnt_gap_is_the_error_in_those_rooms(inquiry.ledger(), inquiry.list, inquiry.mystery.truth)
 }
 
 pub spec fn error_in(inquiry: Inquiry, room: Room) -> Int {

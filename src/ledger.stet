@@ -6,7 +6,7 @@ import ./slips { Coins, Entry, could_hold, possible_contents }
 pub type Hoard = List<Coins>
 
 // A room has the chests at `first..end`. Its tally is the dragon's own count of them, or none if
-// he has scorched it.
+// he has burnt it.
 pub data Room { name: Text, first: Size, end: Size, tally: Int? } where first < end
 
 // `entries` is the clerk's list, and `total` is the dragon's count of the whole hoard.
@@ -16,11 +16,11 @@ pub data Ledger { entries: List<Entry>, rooms: List<Room>, total: Int, mistake_c
 // How far `list` is over the dragon's total. It's the clerk's list, or a corrected copy.
 pub fn Ledger.gap(self, list: [Coins]) -> Int { list.sum() - @total }
 
-// How far `list` is over this room's tally, or none if that's scorched.
+// How far `list` is over this room's tally, or none if that's burnt.
 pub fn Room.gap(self, list: [Coins]) -> Int? { list[@first..@end].sum() - try @tally }
 
 // The part of the gap that the legible tallies don't account for.
-pub fn Ledger.scorched_gap(self, list: [Coins]) -> Int {
+pub fn Ledger.burnt_gap(self, list: [Coins]) -> Int {
   require list.size == @entries.size
   claim result == list.sum() - @total - @rooms.sum(room => legible_gap(room, list))
 
@@ -161,11 +161,11 @@ pub fn Ledger.explanations(self) -> List<Hoard> {
   starts.filter(hoard => hoard.sum() == @total and count_wrong(@entries, hoard) == @mistake_count)
 }
 
-// Whichever explanation is true, the scorched gap is how far the list is over it in those rooms.
-pub proof fn scorched_gap_is_in_the_burnt_rooms(ledger: Ledger, list: [Coins], truth: [Coins]) {
+// Whichever explanation is true, the burnt gap is how far the list is over it in those rooms.
+pub proof fn burnt_gap_is_the_error_in_those_rooms(ledger: Ledger, list: [Coins], truth: [Coins]) {
   require is_divided_into(ledger.entries.size, ledger.rooms)
   require explains(ledger, truth) and list.size == truth.size
-  claim ledger.scorched_gap(list) == ledger.rooms.sum(room => {
+  claim ledger.burnt_gap(list) == ledger.rooms.sum(room => {
     if room.tally is none { held_in(room, list) - held_in(room, truth) } else { 0 }
   })
 

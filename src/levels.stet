@@ -9,7 +9,7 @@ pub data Level {
   briefing: Text,
   room_count: Size,
   room_size: Size,
-  scorched_rooms: List<Size> = [],
+  burnt_rooms: List<Size> = [],
   plots: List<Plot>,
   recounts: Size,
   // The lens lists what an entry could stand for. It's lent where two mistakes share one gap.
@@ -46,7 +46,7 @@ pub const levels: List<Level> = [
     briefing: "I sneezed on two of my tallies. What the others don't explain is in those rooms.",
     room_count: 4,
     room_size: 5,
-    scorched_rooms: [0, 1],
+    burnt_rooms: [0, 1],
     plots: [Plot { rooms: [0, 1], suspects: 3 }, Plot { rooms: [2], suspects: 1 }],
     recounts: 2,
   },
@@ -76,7 +76,7 @@ pub const levels: List<Level> = [
     briefing: "Two of them are hiding under my burnt tallies. Keep the lens. You'll need it.",
     room_count: 4,
     room_size: 4,
-    scorched_rooms: [0, 1],
+    burnt_rooms: [0, 1],
     plots: [
       Plot { rooms: [0, 1], suspects: 2 },
       Plot { rooms: [0, 1], suspects: 1 },

@@ -46,7 +46,7 @@ test "a case is refused if it doesn't have its level's shape" {
   expect is_case_refused((edit saved) => saved.plans.clear())
   expect is_case_refused((edit saved) => saved.plans[1].first = 4)
   expect is_case_refused((edit saved) => saved.plans[2].end = 99)
-  expect is_case_refused((edit saved) => saved.plans[0].is_scorched = true)
+  expect is_case_refused((edit saved) => saved.plans[0].is_burnt = true)
   expect is_case_refused((edit saved) => saved.plans[0].name = "\x1b[2J")
   expect is_case_refused((edit saved) => saved.chests[14] = honest(540))
   expect is_case_refused((edit saved) => saved.chests[14] = Chest {

@@ -1,4 +1,5 @@
 // One case: the truth, and the evidence that follows from it.
+import bytes { Bytes }
 import ./ledger { Hoard, Ledger, Room, explains, is_divided_into, wrong_count }
 import ./slips { Coins, Entry, Kind, Slip, effect }
 import ./strategy { can_settle, is_settled_within }
@@ -18,7 +19,11 @@ pub proof fn only_its_own_slip_fits(chest: Chest) {
   }
 }
 
-pub data RoomPlan { name: Text, first: Size, end: Size, is_scorched: Bool } where first < end
+pub data RoomPlan { name: Text, first: Size, end: Size, is_burnt: Bool } where first < end
+
+pub RoomPlan is Bytes {
+  is_burnt as "is_scorched"  // Books that exist already have this name for it.
+}
 
 fn covers_each_chest_once(plans: [RoomPlan], chest_count: Size) -> Bool {
   plans.first()?.first == 0
@@ -69,7 +74,7 @@ pub fn Mystery.new(chests: List<Chest>, plans: [RoomPlan], recounts: Size) -> My
     name: plan.name,
     first: plan.first,
     end: plan.end,
-    tally: if plan.is_scorched { none } else { truth[plan.first..plan.end].sum() },
+    tally: if plan.is_burnt { none } else { truth[plan.first..plan.end].sum() },
   })
 
   mistake_count = chests.count(chest => chest.slip is not none)
@@ -101,7 +106,7 @@ pub fn Mystery.plans(self) -> List<RoomPlan> {
     name: room.name,
     first: room.first,
     end: room.end,
-    is_scorched: room.tally is none,
+    is_burnt: room.tally is none,
   })
 }
 

@@ -6,7 +6,7 @@ pub fn honest(entry: Entry) -> Chest { Chest { coins: entry, entry } }
 
 // The Cave is 270 over. Chest 2 was doubled, but 1 and 3 would explain that as well. So would 5,
 // if the Crypt's tally didn't rule it out.
-pub fn cave_and_crypt(recounts: Size, is_scorched: Bool = false) -> Mystery? {
+pub fn cave_and_crypt(recounts: Size, is_burnt: Bool = false) -> Mystery? {
   chests: List<Chest> = [
     honest(415),
     Chest { coins: 270, entry: 540, slip: :doubled },
@@ -16,8 +16,8 @@ pub fn cave_and_crypt(recounts: Size, is_scorched: Bool = false) -> Mystery? {
     honest(77),
   ]
   plans = [
-    RoomPlan { name: "Cave", first: 0, end: 4, is_scorched },
-    RoomPlan { name: "Crypt", first: 4, end: 6, is_scorched },
+    RoomPlan { name: "Cave", first: 0, end: 4, is_burnt },
+    RoomPlan { name: "Crypt", first: 4, end: 6, is_burnt },
   ]
 
   Mystery.new(chests, plans, recounts)

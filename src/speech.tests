@@ -38,7 +38,7 @@ test "the opening gives the gap, its direction and the number of mistakes" {
     Chest { coins: 27, entry: 72, slip: :last_digits_swapped },
     honest(86),
   ]
-  plans = [RoomPlan { name: "Cave", first: 0, end: 3, is_scorched: false }]
+  plans = [RoomPlan { name: "Cave", first: 0, end: 3, is_burnt: false }]
   short = Mystery.new(chests, plans, 3) else panic("there's a recount for each chest")
   expect opening(levels[5], short.ledger)
     == "My clerk's list is 378 coins short, and I smell 2 mistakes. {levels[5].briefing}"
