@@ -14,9 +14,8 @@ const signature = "The Dragon's Miscount\n"
 // The spare is kept out of the disk blocks that the record is written to.
 const block_size = 4096
 
-// Keeps a book that something else has added a great deal to from passing as a cut-off save, which
-// would have those additions dropped. A save makes room for just one move, and none needs this
-// much.
+// A cut-off save leaves room after the record, which the next start drops. No move needs this much,
+// so a file with more was added to by something else. It's refused as damaged, and not cut down.
 const max_room_for_move = 1 << 19
 
 fn record_of(contents: [u8]) -> List<u8> {
@@ -84,7 +83,7 @@ pub fn create(path: Path, make_contents: fn() -> List<u8>) -> Bool {
 pub fn open<T: Owned>(path: Path, decode: fn([u8]) -> T?) -> (BookFile, T) {
   book = BookFile.lock(path)
   (record, game) = book.read(decode)
-  book.finish_cut_off_save(record) catch e { fail Trouble.unsaved(e) }
+  book.finish_cut_off_save()
   LastRecord.set(record)
   (book, game)
 }
@@ -116,18 +115,28 @@ fn can_be_read(path: Path) -> Bool {
   true
 }
 
+fn BookFile.read_record(self) -> List<u8> {
+  record = latest_record(@file) catch e { fail Trouble.unreadable(e) }
+  record else fail Trouble.damaged
+}
+
 // Returns the latest record, and what `decode` makes of its contents.
 fn BookFile.read<T: Owned>(self, decode: fn([u8]) -> T?) -> (List<u8>, T) {
-  latest = latest_record(@file) catch e { fail Trouble.unreadable(e) }
-  record = latest else fail Trouble.damaged
+  record = @read_record()
   game = decode(record[header_size..]) else fail Trouble.damaged
   (record, game)
 }
 
-// Leaves the file with just the record that was read. Until then, damage to the spare would bring
-// back the older record, and so give back a move that the player had seen.
-fn BookFile.finish_cut_off_save(self, record: [u8]) {
-  if record.size < @file.size() { @put_in_front(record) }
+// Leaves the file with just its latest record. Until then, damage to the spare would bring back the
+// older one, and so give back a move that the player had seen.
+fn BookFile.finish_cut_off_save(self) {
+  // This is read afresh, since another program may have changed the book while it was decoded.
+  record = @read_record()
+  {
+    if record.size < @file.size() { @put_in_front(record) }
+  } catch e {
+    fail Trouble.unsaved(e)
+  }
 }
 
 // Fails, and writes nothing, unless the book is just as this game left it. Once this returns, the

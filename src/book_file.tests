@@ -97,6 +97,18 @@ test "a save fails if the book has been removed or replaced" {
   expect io.read("book") == "other".bytes
 }
 
+test "a book that's changed while its game is being checked isn't written over" {
+  _ = new_book("first")
+  backup = record_of("a longer backup")
+  (book, _) = open("book", contents => {
+    io.open_to_write("book").write_at(0, backup)
+    as_they_are(contents)
+  })
+
+  expect book.save("second") fails :unsaved(io.Error { reason: :changed, .. })
+  expect io.read("book") == backup
+}
+
 // Opens the book as a game does, and returns whether a save succeeded.
 fn try_to_save(contents: [u8]) -> Bool {
   open_book().save(contents) catch _ { return false }
