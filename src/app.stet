@@ -250,6 +250,10 @@ pub fn App.present(edit self) {
   claim @draft.is_empty() or identical(@inquiry, old @inquiry)
 
   claim (@inquiry.stage is :won) == (@draft.is_empty() and is_list_right(old @inquiry))
+  claim (@inquiry.stage is not :open)
+    == (@draft.is_empty()
+      and (old @inquiry).is_balanced()
+      and not has_exposed_mistake(old @inquiry))
   claim @inquiry.list == old @inquiry.list and @inquiry.recounted == old @inquiry.recounted
   claim @inquiry.corrections == old @inquiry.corrections
 
