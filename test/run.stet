@@ -68,14 +68,16 @@ fn main() {
   rival.wait_for("is in use by another game")
   if rival.exit_code() != 1 { panic("a second game wasn't refused") }
 
-  first.press("2=5\r", "→ 5")
+  // The hint cleared two chests of one room. These two are in different rooms, so whatever the
+  // deal, their marks leave a "cleared" on the screen.
+  first.press("15=5\r", "→ 5")
   first.press("1\r", "Chest 1 holds")
   _ = Exec.signal(first.child, :kill, false)
   if first.exit_code() is not none { panic("it wasn't killed") }
 
   var restarted = Game.start()
   for kept in ["cleared", "Chest 1 holds", "1 recount left"] { restarted.wait_for(kept) }
-  restarted.press("u", "Chest 2 is back to")
+  restarted.press("u", "Chest 15 is back to")
   restarted.press("gy", "The dragon smolders.")
   restarted.type_keys("qy")
   if restarted.exit_code() != 0 { panic("it didn't end cleanly") }
